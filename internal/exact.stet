@@ -1,0 +1,33 @@
+// The plain version that claims and tests judge the package by. It works in integers, from the
+// entries' bits, and shares no code with the kernel.
+
+import half { F16 }
+
+// Each sum is exact until it's rounded, once, to an F64. That's 2^29 times finer than an F32.
+pub data Sums { total: F64, magnitude: F64 }
+
+pub fn is_finite(x: F16) -> Bool { (x.bits() & 0x7c00) != 0x7c00 }
+
+pub fn is_zero(x: F16) -> Bool { (x.bits() & 0x7fff) == 0 }
+
+// Returns a finite half float as a multiple of the smallest one, which is 2^-24.
+pub fn units(x: F16) -> Int {
+  exponent = Int((x.bits() >> 10) & 31)
+  fraction = Int(x.bits() & 0x3ff)
+  size = if exponent == 0 { fraction } else { (1024 + fraction) << (exponent - 1) }
+  if x.bits() >= 0x8000 { -size } else { size }
+}
+
+// Returns the sum of the products, and the sum of their absolute values.
+pub fn sums(a: [F16], b: [F16]) -> Sums {
+  require a.size == b.size
+
+  var total = i128(0), magnitude = i128(0)
+  for i in 0..a.size {
+    product = i128(units(a[i])) * units(b[i])
+    total += product
+    magnitude += product.abs()
+  }
+
+  Sums { total: F64(total).ldexp(-48), magnitude: F64(magnitude).ldexp(-48) }
+}
