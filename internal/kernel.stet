@@ -1,0 +1,122 @@
+// Adds up the products of half floats, and keeps the rounding error of each addition.
+//
+// Why the total is accurate. Let u be 2^-24, and M the sum of the absolute products.
+// - A product has at most 22 significant bits, and is zero or between 2^-48 and 2^32, so an F32
+//   holds it exactly. Every sum of them is a multiple of 2^-48, so nothing underflows, and a
+//   block's sums are at most 2^44, so nothing overflows.
+// - Within a block, a product goes through at most 256 + 4 additions. Their rounding errors are
+//   found exactly, by Knuth's TwoSum, and come to at most about 260 u M.
+// - Adding up those errors takes each through at most 256 + 8 additions, which do round. That
+//   loses at most about 264 u * 260 u M, which is under u M / 240.
+// - Blocks are added in the same way in F64. Even for 2^48 entries, that loses about u M / 1000.
+// So the total is within u M / 100 of the exact one. M itself is a plain sum of terms that aren't
+// negative, and is off by at most about 260 u + 2^-17 of itself, which is under 0.003%.
+
+import half { F16, F16Pair }
+
+// Entry i always goes to lane i % 16, so the result is the same on every processor, and appending
+// zeros can't change it.
+const lane_count = 16
+
+// The error in a block grows with the square of this size. See above before you raise it.
+const block_size = 256 * lane_count
+
+type Row = [F32; lane_count]
+
+// If any entry is an infinity or a NaN, the total isn't finite.
+pub data Sums { total: F64, magnitude: F64 }
+
+// Several sums that run side by side. Each lane stands for its sum plus its compensation.
+type Lanes<n> { sums: [F32; n], compensations: [F32; n], magnitudes: [F32; n] }
+
+// Returns the sum of the products, and the sum of their absolute values.
+pub simd fn sum_products(a: [F16], b: [F16]) -> Sums {
+  require a.size == b.size
+
+  var total = 0.0, compensation = 0.0, magnitude = 0.0
+  for start in 0..a.size by block_size {
+    end = min(start + block_size, a.size)
+    block = sum_block(a[start..end], b[start..end])
+    sum = total + block.total
+    added = sum - total
+    compensation += (total - (sum - added)) + (block.total - added)
+    total = sum
+    magnitude += block.magnitude
+  }
+
+  Sums { total: total + compensation, magnitude }
+}
+
+inline fn sum_block(a: [F16], b: [F16]) -> Sums {
+  require a.size == b.size
+
+  var lanes = Lanes<lane_count>.zero(), at: Size = 0
+  while at + lane_count <= a.size {
+    lanes.add_products(load_row(a, at), load_row(b, at))
+    at += lane_count
+  }
+
+  if at < a.size {
+    lanes.add_products(load_last_row(a, at), load_last_row(b, at))
+  }
+
+  one = halve<2, 1>(halve<4, 2>(halve<8, 4>(halve<16, 8>(lanes))))
+  Sums { total: F64(one.sums[0]) + F64(one.compensations[0]), magnitude: F64(one.magnitudes[0]) }
+}
+
+// Each pair goes to two neighboring lanes, which lets one instruction load and widen the whole row.
+inline fn load_row(xs: [F16], at: Size) -> Row {
+  require at + lane_count <= xs.size
+
+  var row = [F32(0); lane_count]
+  for k in 0..lane_count / 2 {
+    pair = F16Pair.load(xs, at + 2 * k)
+    row[2 * k] = pair.first().to_f32()
+    row[2 * k + 1] = pair.second().to_f32()
+  }
+
+  row
+}
+
+// Loads the entries that are too few for a row, followed by zeros.
+inline fn load_last_row(xs: [F16], at: Size) -> Row {
+  require at < xs.size < at + lane_count
+
+  var padded = [F16.from_bits(0); lane_count]
+  padded[..xs.size - at].copy_from(xs[at..])
+  load_row(padded, 0)
+}
+
+inline fn Lanes.zero() -> Lanes<n> {
+  Lanes { sums: [0.0; n], compensations: [0.0; n], magnitudes: [0.0; n] }
+}
+
+// This is TwoSum, with each use of the product fused into its addition. F16Pair's own mul_add
+// would round to half precision.
+inline fn Lanes.add_products(edit self, a: [F32; n], b: [F32; n]) {
+  for k in 0..n {
+    sum = a[k].mul_add(b[k], @sums[k])
+    added = sum - @sums[k]
+    @compensations[k] += (@sums[k] - (sum - added)) + a[k].mul_add(b[k], -added)
+    @sums[k] = sum
+    @magnitudes[k] += (a[k] * b[k]).abs()
+  }
+}
+
+// Adds the upper half of the lanes to the lower half.
+inline fn halve<wide, narrow>(lanes: Lanes<wide>) -> Lanes<narrow> {
+  require wide == 2 * narrow
+
+  var halved = Lanes<narrow>.zero()
+  for k in 0..narrow {
+    (low, high) = (lanes.sums[k], lanes.sums[k + narrow])
+    sum = low + high
+    added = sum - low
+    error = (low - (sum - added)) + (high - added)
+    halved.sums[k] = sum
+    halved.compensations[k] = (lanes.compensations[k] + lanes.compensations[k + narrow]) + error
+    halved.magnitudes[k] = lanes.magnitudes[k] + lanes.magnitudes[k + narrow]
+  }
+
+  halved
+}
