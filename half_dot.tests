@@ -1,0 +1,85 @@
+// Every call here is also checked against exact arithmetic, by the package's tested claims.
+
+import random
+import ./internal/samples { Kind }
+
+fn halves(xs: [F32]) -> List<F16> { xs.map(F16.from_f32) }
+
+fn not_finite_values() -> List<F32> { [F32.infinity(), -F32.infinity(), F32.nan()] }
+
+test "a dot product comes with its bound" {
+  found = dot(halves([1.0, 2.0, 3.0]), halves([4.0, -5.0, 6.0]))
+  expect found == Estimate { value: 12.0, bound: 2.0 * unit_roundoff * 32.0 }
+  expect "{found}" == "12 ± 0.0000038146973"
+}
+
+test "a dot product of nothing, or of zeros, is exactly +0" {
+  size = each(0, 1, 16, 17)
+  found = dot(List.filled(size, F16.from_f32(-0.0)), List.filled(size, F16.from_f32(1.0)))
+  expect found.value.bits() == 0 and found.bound.bits() == 0
+}
+
+test "a dot product's bound holds" (seed: u64, left: Kind, right: Kind, size: u16) {
+  var rng = random.new(seed)
+  a = samples.vector(edit rng, left, size % 10_000)
+  b = samples.vector(edit rng, right, a.size)
+  found = dot(a, b)
+  expect (F64(found.value) - exact.sums(a, b).total).abs() <= F64(found.bound)
+}
+
+test "the bound holds when rounding the answer costs the most" {
+  // 1 + 2^-24 is halfway between two F32s.
+  xs = halves([1.0, F32(1).ldexp(-12)])
+  expect dot(xs, xs) == Estimate { value: 1.0, bound: 2.0 * unit_roundoff }
+}
+
+test "a long dot product doesn't drift" {
+  tenths = List.filled(100_000, F16.from_f32(0.1))
+  tenth = F64(tenths[0].to_f32())
+  expect dot(tenths, tenths).value == F32(100_000.0 * tenth * tenth)
+}
+
+test "a product is exact" {
+  // These have the most significant bits, or are at the ends of the range.
+  edges = [u16(0x0001), 0x03ff, 0x0400, 0x07ff, 0x3bff, 0x3c01, 0x7bff, 0x8001, 0xfbff]
+  for left in edges {
+    for right in edges {
+      (a, b) = ([F16.from_bits(left)], [F16.from_bits(right)])
+      expect F64(dot(a, b).value) == exact.sums(a, b).total
+    }
+  }
+}
+
+test "appending a zero doesn't change a dot product" {
+  var rng = random.new(2)
+  kind = each(Kind.all)
+  zero = halves([each(0.0, -0.0)])
+  for size in List.filled_by(66, i => i) + [4095, 4096, 4097] {
+    a = samples.vector(edit rng, kind, size)
+    b = samples.vector(edit rng, kind, size)
+    expect dot(a + zero, b + zero) == dot(a, b)
+  }
+}
+
+test "vectors of different lengths are refused" {
+  three = halves([1.0, 2.0, 3.0])
+  four = halves([1.0, 2.0, 3.0, 0.0])
+  expect dot(three, four) fails SizeMismatch { left: 3, right: 4 }
+  expect dot(four, []) fails SizeMismatch { left: 4, right: 0 }
+}
+
+test "a dot product refuses an infinity or a NaN, even one that meets a zero" {
+  others = List.filled(4100, F16.from_f32(each(0.0, 1.0)))
+  at = each(0, 17, 4095, 4099)
+  var xs = copy others
+  xs[at] = F16.from_f32(each(not_finite_values()))
+  expect dot(xs, others) fails NotFinite { index: at }
+  expect dot(others, xs) fails NotFinite { index: at }
+}
+
+test "the first bad entry in either vector is the one reported" {
+  early = halves([1.0, F32.nan(), 1.0, F32.nan()])
+  late = halves([1.0, 1.0, F32.infinity(), 1.0])
+  expect dot(early, late) fails NotFinite { index: 1 }
+  expect dot(late, early) fails NotFinite { index: 1 }
+}
