@@ -50,6 +50,21 @@ pub fn dot(a: [F16], b: [F16]) -> Estimate fails SizeMismatch | NotFinite {
   Estimate { value: F32(sums.total), bound: bound_for(F32(sums.magnitude)) }
 }
 
+// Returns the Euclidean norm. Its bound is 2 × unit roundoff × the norm.
+pub fn norm(xs: [F16]) -> Estimate fails NotFinite {
+  claim if succeeds { not (result.value < 0.0) }
+  tested claim succeeds == xs.all(exact.is_finite)
+  tested claim if succeeds { is_norm_of(result, xs) }
+  tested claim if succeeds { (result.value == 0.0) == xs.all(exact.is_zero) }
+
+  squares = kernel.sum_squares(xs)
+  if not squares.is_finite() { fail NotFinite { index: count_leading_finite(xs) } }
+
+  // The root is taken in F64, so that the only rounding that matters is the last one.
+  value = F32(squares.sqrt())
+  Estimate { value, bound: bound_for(value) }
+}
+
 // This multiplies by a power of two, so it doesn't round.
 fn bound_for(scale: F32) -> F32 { bound_multiple * unit_roundoff * scale }
 
@@ -60,6 +75,11 @@ fn count_leading_finite(xs: [F16]) -> Size {
 spec fn is_dot_of(estimate: Estimate, a: [F16], b: [F16]) -> Bool {
   sums = exact.sums(a, b)
   is_estimate_of(estimate, sums.total, sums.magnitude)
+}
+
+spec fn is_norm_of(estimate: Estimate, xs: [F16]) -> Bool {
+  length = exact.sums(xs, xs).total.sqrt()
+  is_estimate_of(estimate, length, length)
 }
 
 // Says that the bound holds, and that it's 2^-23 of the scale, to within 0.003%.

@@ -83,3 +83,58 @@ test "the first bad entry in either vector is the one reported" {
   expect dot(early, late) fails NotFinite { index: 1 }
   expect dot(late, early) fails NotFinite { index: 1 }
 }
+
+test "a norm comes with its bound" {
+  expect norm(halves([3.0, -4.0, 12.0])) == Estimate { value: 13.0, bound: 26.0 * unit_roundoff }
+}
+
+test "a norm's bound holds" (seed: u64, kind: Kind, size: u16) {
+  var rng = random.new(seed)
+  xs = samples.vector(edit rng, kind, size % 10_000)
+  found = norm(xs)
+  expect (F64(found.value) - exact.sums(xs, xs).total.sqrt()).abs() <= F64(found.bound)
+}
+
+test "the norm of nothing, or of zeros, is exactly +0" {
+  found = norm(List.filled(each(0, 1, 16, 17), F16.from_f32(each(0.0, -0.0))))
+  expect found.value.bits() == 0 and found.bound.bits() == 0
+}
+
+test "the smallest half float gives a norm above zero, wherever it is" {
+  for at in 0..35 {
+    var xs = List.filled(35, F16.from_bits(0))
+    xs[at] = F16.from_bits(0x8001)
+    expect norm(xs).value == F32(1).ldexp(-24)
+  }
+}
+
+test "the norm of one entry is its absolute value, for every half float" {
+  for bits in 0..=0xffff {
+    x = F16.from_bits(u16(bits))
+    if exact.is_finite(x) {
+      expect norm([x]).value == x.to_f32().abs()
+    } else {
+      expect norm([x]) fails NotFinite { index: 0 }
+    }
+  }
+}
+
+test "a norm far beyond the largest half float doesn't overflow" {
+  expect norm(List.filled(10_000, F16.from_f32(-65504.0))).value == 6_550_400.0
+}
+
+test "appending a zero doesn't change a norm" {
+  var rng = random.new(3)
+  kind = each(Kind.all)
+  for size in List.filled_by(66, i => i) + [4095, 4096, 4097] {
+    xs = samples.vector(edit rng, kind, size)
+    expect norm(xs + halves([0.0])) == norm(xs)
+  }
+}
+
+test "a norm refuses an infinity or a NaN" {
+  var xs = List.filled(4100, F16.from_f32(1.0))
+  at = each(0, 17, 4095, 4099)
+  xs[at] = F16.from_f32(each(not_finite_values()))
+  expect norm(xs) fails NotFinite { index: at }
+}

@@ -33,6 +33,15 @@ type Lanes<n> { sums: [F32; n], compensations: [F32; n], magnitudes: [F32; n] }
 pub simd fn sum_products(a: [F16], b: [F16]) -> Sums {
   require a.size == b.size
 
+  sum_blocks(a, b)
+}
+
+// This gets its own copy of the loop, which loads each entry once and skips the magnitudes.
+pub simd fn sum_squares(xs: [F16]) -> F64 { sum_blocks(xs, xs).total }
+
+inline fn sum_blocks(a: [F16], b: [F16]) -> Sums {
+  require a.size == b.size
+
   var total = 0.0, compensation = 0.0, magnitude = 0.0
   for start in 0..a.size by block_size {
     end = min(start + block_size, a.size)

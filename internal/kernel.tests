@@ -8,6 +8,7 @@ fn expect_accurate(a: [F16], b: [F16]) {
   wanted = exact.sums(a, b)
   expect (found.total - wanted.total).abs() <= wanted.magnitude.ldexp(-24) / 100.0
   expect (found.magnitude - wanted.magnitude).abs() <= wanted.magnitude * 0.00003
+  expect sum_squares(a) == sum_products(a, a).total
 }
 
 test "random vectors are summed accurately" (seed: u64, left: Kind, right: Kind, size: u8) {
