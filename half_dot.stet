@@ -34,6 +34,26 @@ NotFinite is Shown {
   fn text(self) -> Text { "entry {@index} is an infinity or a NaN" }
 }
 
+// The first place where a matrix has an infinity or a NaN.
+pub data RowNotFinite { row: Size, column: Size }
+
+RowNotFinite is Shown {
+  fn text(self) -> Text { "entry {@column} of row {@row} is an infinity or a NaN" }
+}
+
+// The entries don't divide into whole rows, or there isn't at least one column.
+pub data BadShape { entries: Size, columns: Int }
+
+BadShape is Shown {
+  fn text(self) -> Text {
+    "{@entries} entries can't be divided into rows of {@columns}"
+  }
+}
+
+// Vectors of one length, stored one after another. It borrows the entries, and doesn't copy them.
+pub type Matrix { entries: [F16], pub readonly rows: Size, pub readonly columns: Size }
+  where columns >= 1 and entries.size == rows * columns
+
 // Returns the dot product. Its bound is 2 × unit roundoff × the sum of the absolute products.
 pub fn dot(a: [F16], b: [F16]) -> Estimate fails SizeMismatch | NotFinite {
   claim (fails SizeMismatch) == (a.size != b.size)
@@ -42,12 +62,8 @@ pub fn dot(a: [F16], b: [F16]) -> Estimate fails SizeMismatch | NotFinite {
 
   if a.size != b.size { fail SizeMismatch { left: a.size, right: b.size } }
 
-  sums = kernel.sum_products(a, b)
-  if not sums.total.is_finite() {
-    fail NotFinite { index: min(count_leading_finite(a), count_leading_finite(b)) }
-  }
-
-  Estimate { value: F32(sums.total), bound: bound_for(F32(sums.magnitude)) }
+  dot_from(kernel.sum_products(a, b))
+    else fail NotFinite { index: min(count_leading_finite(a), count_leading_finite(b)) }
 }
 
 // Returns the Euclidean norm. Its bound is 2 × unit roundoff × the norm.
@@ -57,11 +73,69 @@ pub fn norm(xs: [F16]) -> Estimate fails NotFinite {
   tested claim if succeeds { is_norm_of(result, xs) }
   tested claim if succeeds { (result.value == 0.0) == xs.all(exact.is_zero) }
 
-  squares = kernel.sum_squares(xs)
-  if not squares.is_finite() { fail NotFinite { index: count_leading_finite(xs) } }
+  norm_from(kernel.sum_squares(xs)) else fail NotFinite { index: count_leading_finite(xs) }
+}
+
+pub fn Matrix.new(entries: [F16], columns: Int) -> Matrix fails BadShape {
+  claim succeeds == (columns >= 1 and entries.size % columns == 0)
+  claim if succeeds { result.columns == columns and result.entries == entries }
+
+  if columns < 1 or entries.size % columns != 0 { fail BadShape { entries: entries.size, columns } }
+  Matrix { entries, rows: entries.size / columns, columns }
+}
+
+pub fn Matrix.row(self, index: Int) -> [F16] {
+  require 0 <= index < @rows
+
+  @entries[index * @columns..(index + 1) * @columns]
+}
+
+// Returns each row's dot product with the query, exactly as `dot` would. NotFinite is about the
+// query.
+pub fn Matrix.dots(self, query: [F16]) -> List<Estimate>
+    fails SizeMismatch | NotFinite | RowNotFinite {
+  claim (fails SizeMismatch) == (query.size != @columns)
+  claim if succeeds { result.size == @rows }
+  tested claim if succeeds {
+    every i in 0..@rows { is_dot_of(result[i], @row(i), query) }
+  }
+
+  if query.size != @columns { fail SizeMismatch { left: @columns, right: query.size } }
+
+  index = count_leading_finite(query)
+  if index < query.size { fail NotFinite { index } }
+
+  @map_rows(row => dot_from(kernel.sum_products(row, query)))
+}
+
+// Returns each row's norm, exactly as `norm` would.
+pub fn Matrix.norms(self) -> List<Estimate> fails RowNotFinite {
+  claim if succeeds { result.size == @rows }
+  tested claim if succeeds {
+    every i in 0..@rows { is_norm_of(result[i], @row(i)) }
+  }
+
+  @map_rows(row => norm_from(kernel.sum_squares(row)))
+}
+
+fn Matrix.map_rows(self, estimate_row: pure fn([F16]) -> Estimate?) -> List<Estimate> {
+  List.filled_by(@rows, row => {
+    estimate_row(@row(row)) else fail RowNotFinite { row, column: count_leading_finite(@row(row)) }
+  })
+}
+
+// Returns none if an entry wasn't finite. That shows in the total, so good input is read only once.
+fn dot_from(sums: kernel.Sums) -> Estimate? {
+  if not sums.total.is_finite() { return none }
+  Estimate { value: F32(sums.total), bound: bound_for(F32(sums.magnitude)) }
+}
+
+// Returns none if an entry wasn't finite.
+fn norm_from(sum_of_squares: F64) -> Estimate? {
+  if not sum_of_squares.is_finite() { return none }
 
   // The root is taken in F64, so that the only rounding that matters is the last one.
-  value = F32(squares.sqrt())
+  value = F32(sum_of_squares.sqrt())
   Estimate { value, bound: bound_for(value) }
 }
 

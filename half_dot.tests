@@ -138,3 +138,67 @@ test "a norm refuses an infinity or a NaN" {
   xs[at] = F16.from_f32(each(not_finite_values()))
   expect norm(xs) fails NotFinite { index: at }
 }
+
+test "a matrix gives a result for each row, in order" {
+  entries = halves([3.0, 4.0, 0.0, 0.0, -5.0, 12.0])
+  matrix = Matrix.new(entries, 2)
+  expect matrix.rows == 3 and matrix.columns == 2
+  expect matrix.row(2) == halves([-5.0, 12.0])
+  expect matrix.dots(halves([2.0, 1.0])).map(found => found.value) == [10.0, 0.0, 2.0]
+  expect matrix.norms().map(found => found.value) == [5.0, 0.0, 13.0]
+}
+
+fn expect_rows_match_vectors(seed: u64, kind: Kind, rows: Size, columns: Size) {
+  var rng = random.new(seed)
+  vectors = List.filled_by(rows, _ => samples.vector(edit rng, kind, columns))
+  query = samples.vector(edit rng, kind, columns)
+  entries = vectors.flatten()
+  matrix = Matrix.new(entries, columns)
+  expect matrix.dots(query) == vectors.map(vector => dot(vector, query))
+  expect matrix.norms() == vectors.map(vector => norm(vector))
+}
+
+test "a row gives the same result as it does alone" (seed: u64, kind: Kind, rows: u8, columns: u8) {
+  expect_rows_match_vectors(seed, kind, rows % 8, Int(columns) + 1)
+}
+
+test "so do long rows, and many rows" {
+  (rows, columns) = each((3, 4099), (2, 70_001), (700, 201))
+  expect_rows_match_vectors(4, :any_finite, rows, columns)
+}
+
+test "a matrix may have no rows" {
+  matrix = Matrix.new([], 2)
+  expect matrix.dots(halves([1.0, 2.0])).is_empty() and matrix.norms().is_empty()
+}
+
+test "a matrix has to have whole rows" {
+  entries = halves([1.0, 2.0, 3.0])
+  columns = each(2, 4, 0, -1, Int.min_value(), Int.max_value())
+  expect Matrix.new(entries, columns) fails BadShape { entries: 3, columns }
+  expect Matrix.new([], 0) fails BadShape { entries: 0, columns: 0 }
+}
+
+test "a bad query is refused, even if there are no rows" {
+  entries = List.filled(each(0, 4), F16.from_f32(1.0))
+  matrix = Matrix.new(entries, 2)
+  expect matrix.dots(halves([1.0])) fails SizeMismatch { left: 2, right: 1 }
+  expect matrix.dots(halves([1.0, each(not_finite_values())])) fails NotFinite { index: 1 }
+}
+
+test "the first bad entry of a matrix is the one reported" {
+  var entries = List.filled(700 * 201, F16.from_f32(1.0))
+  (row, column) = each((0, 0), (1, 0), (400, 200), (699, 200))
+  entries[entries.size - 1] = F16.from_f32(F32.nan())
+  entries[row * 201 + column] = F16.from_f32(each(not_finite_values()))
+  matrix = Matrix.new(entries, 201)
+  expect matrix.dots(List.filled(201, F16.from_bits(0))) fails RowNotFinite { row, column }
+  expect matrix.norms() fails RowNotFinite { row, column }
+}
+
+test "each failure says what's wrong" {
+  expect "{SizeMismatch { left: 3, right: 4 }}" == "one vector has 3 entries, and the other has 4"
+  expect "{NotFinite { index: 7 }}" == "entry 7 is an infinity or a NaN"
+  expect "{RowNotFinite { row: 2, column: 7 }}" == "entry 7 of row 2 is an infinity or a NaN"
+  expect "{BadShape { entries: 3, columns: 2 }}" == "3 entries can't be divided into rows of 2"
+}
