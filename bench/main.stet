@@ -1,0 +1,53 @@
+// Times the package against a plain single-precision loop, on 1.5 GB of entries.
+
+import half { F16 }
+import half_dot { Matrix }
+import random
+import extra/timing
+import ../internal/samples
+
+const entry_count = 768_000_000
+const options = timing.Options { rounds: 3 }
+
+fn main() {
+  var rng = random.new(1)
+  pool = samples.vector(edit rng, :embedding, 1 << 20)
+  entries = List.filled_by(entry_count, i => pool[i % pool.size])
+
+  for columns in [100, 128, 768, 4096] {
+    time_matrix(Matrix.new(entries, columns), samples.vector(edit rng, :embedding, columns))
+  }
+
+  time_long_vectors(entries)
+}
+
+fn time_matrix(matrix: Matrix, query: List<F16>) {
+  queries = timing.inputs([query])
+  report = timing.run(options, (edit bench) => {
+    bench.time("plain", queries, q => List.filled_by(matrix.rows, i => plain_dot(matrix.row(i), q)))
+    bench.time("dots", queries, q => matrix.dots(q))
+    bench.time("norms", queries, _ => matrix.norms())
+  })
+
+  Console.print("{matrix.rows.with_commas()} rows of {matrix.columns}")
+  Console.print(report.text())
+}
+
+fn time_long_vectors(entries: [F16]) {
+  sizes = timing.inputs([entries.size / 2])
+  report = timing.run(options, (edit bench) => {
+    bench.time("plain", sizes, size => plain_dot(entries[..size], entries[size..]))
+    bench.time("dot", sizes, size => half_dot.dot(entries[..size], entries[size..]))
+  })
+
+  Console.print("two vectors of {(entries.size / 2).with_commas()}")
+  Console.print(report.text())
+}
+
+fn plain_dot(a: [F16], b: [F16]) -> F32 {
+  require a.size == b.size
+
+  var sum = F32(0)
+  for i in 0..a.size { sum += a[i].to_f32() * b[i].to_f32() }
+  sum
+}
