@@ -62,7 +62,7 @@ pub fn dot(a: [F16], b: [F16]) -> Estimate fails SizeMismatch | NotFinite {
 
   if a.size != b.size { fail SizeMismatch { left: a.size, right: b.size } }
 
-  dot_from(kernel.sum_products(a, b))
+  dot_from(kernel.sum_products(a, b, a.size))
     else fail NotFinite { index: min(count_leading_finite(a), count_leading_finite(b)) }
 }
 
@@ -73,7 +73,7 @@ pub fn norm(xs: [F16]) -> Estimate fails NotFinite {
   tested claim if succeeds { is_norm_of(result, xs) }
   tested claim if succeeds { (result.value == 0.0) == xs.all(exact.is_zero) }
 
-  norm_from(kernel.sum_squares(xs)) else fail NotFinite { index: count_leading_finite(xs) }
+  norm_from(kernel.sum_squares(xs, xs.size)) else fail NotFinite { index: count_leading_finite(xs) }
 }
 
 pub fn Matrix.new(entries: [F16], columns: Int) -> Matrix fails BadShape {
@@ -105,7 +105,7 @@ pub fn Matrix.dots(self, query: [F16]) -> List<Estimate>
   index = count_leading_finite(query)
   if index < query.size { fail NotFinite { index } }
 
-  @map_rows(row => dot_from(kernel.sum_products(row, query)))
+  @map_rows(rest => dot_from(kernel.sum_products(rest, query, @columns)))
 }
 
 // Returns each row's norm, exactly as `norm` would.
@@ -115,12 +115,14 @@ pub fn Matrix.norms(self) -> List<Estimate> fails RowNotFinite {
     every i in 0..@rows { is_norm_of(result[i], @row(i)) }
   }
 
-  @map_rows(row => norm_from(kernel.sum_squares(row)))
+  @map_rows(rest => norm_from(kernel.sum_squares(rest, @columns)))
 }
 
+// `estimate_row` gets all the entries from the start of its row on, for the kernel to prefetch.
 fn Matrix.map_rows(self, estimate_row: pure fn([F16]) -> Estimate?) -> List<Estimate> {
   List.filled_by(@rows, row => {
-    estimate_row(@row(row)) else fail RowNotFinite { row, column: count_leading_finite(@row(row)) }
+    estimate_row(@entries[row * @columns..])
+      else fail RowNotFinite { row, column: count_leading_finite(@row(row)) }
   })
 }
 

@@ -21,6 +21,9 @@ const lane_count = 16
 // The error in a block grows with the square of this size. See above before you raise it.
 const block_size = 256 * lane_count
 
+// In entries. The processor's own prefetcher doesn't keep up with this loop.
+const prefetch_distance = 2048
+
 type Row = [F32; lane_count]
 
 // If any entry is an infinity or a NaN, the total isn't finite.
@@ -29,23 +32,27 @@ pub data Sums { total: F64, magnitude: F64 }
 // Several sums that run side by side. Each lane stands for its sum plus its compensation.
 type Lanes<n> { sums: [F32; n], compensations: [F32; n], magnitudes: [F32; n] }
 
-// Returns the sum of the products, and the sum of their absolute values.
-pub simd fn sum_products(a: [F16], b: [F16]) -> Sums {
-  require a.size == b.size
+// Returns the sum of the first `size` products, and the sum of their absolute values. Any entries
+// after those are only prefetched, so pass a matrix's later rows along with the one to be summed.
+pub simd fn sum_products(a: [F16], b: [F16], size: Size) -> Sums {
+  require size <= a.size, size <= b.size
 
-  sum_blocks(a, b)
+  sum_blocks(a, b, size)
 }
 
 // This gets its own copy of the loop, which loads each entry once and skips the magnitudes.
-pub simd fn sum_squares(xs: [F16]) -> F64 { sum_blocks(xs, xs).total }
+pub simd fn sum_squares(xs: [F16], size: Size) -> F64 {
+  require size <= xs.size
 
-inline fn sum_blocks(a: [F16], b: [F16]) -> Sums {
-  require a.size == b.size
+  sum_blocks(xs, xs, size).total
+}
+
+inline fn sum_blocks(a: [F16], b: [F16], size: Size) -> Sums {
+  require size <= a.size, size <= b.size
 
   var total = 0.0, compensation = 0.0, magnitude = 0.0
-  for start in 0..a.size by block_size {
-    end = min(start + block_size, a.size)
-    block = sum_block(a[start..end], b[start..end])
+  for start in 0..size by block_size {
+    block = sum_block(a, b, start, min(start + block_size, size))
     sum = total + block.total
     added = sum - total
     compensation += (total - (sum - added)) + (block.total - added)
@@ -56,17 +63,19 @@ inline fn sum_blocks(a: [F16], b: [F16]) -> Sums {
   Sums { total: total + compensation, magnitude }
 }
 
-inline fn sum_block(a: [F16], b: [F16]) -> Sums {
-  require a.size == b.size
+inline fn sum_block(a: [F16], b: [F16], start: Size, end: Size) -> Sums {
+  require start <= end, end <= a.size, end <= b.size
 
-  var lanes = Lanes<lane_count>.zero(), at: Size = 0
-  while at + lane_count <= a.size {
+  var lanes = Lanes<lane_count>.zero(), at: Size = start
+  while at + lane_count <= end {
+    prefetch_after(a, at)
+    prefetch_after(b, at)
     lanes.add_products(load_row(a, at), load_row(b, at))
     at += lane_count
   }
 
-  if at < a.size {
-    lanes.add_products(load_last_row(a, at), load_last_row(b, at))
+  if at < end {
+    lanes.add_products(load_last_row(a, at, end), load_last_row(b, at, end))
   }
 
   one = halve<2, 1>(halve<4, 2>(halve<8, 4>(halve<16, 8>(lanes))))
@@ -88,12 +97,31 @@ inline fn load_row(xs: [F16], at: Size) -> Row {
 }
 
 // Loads the entries that are too few for a row, followed by zeros.
-inline fn load_last_row(xs: [F16], at: Size) -> Row {
-  require at < xs.size < at + lane_count
+inline fn load_last_row(xs: [F16], at: Size, end: Size) -> Row {
+  require at < end < at + lane_count, end <= xs.size
 
-  var padded = [F16.from_bits(0); lane_count]
-  padded[..xs.size - at].copy_from(xs[at..])
-  load_row(padded, 0)
+  if end < lane_count {
+    var padded = [F16.from_bits(0); lane_count]
+    padded[..end - at].copy_from(xs[at..end])
+    return load_row(padded, 0)
+  }
+
+  // It's much faster to load a whole row that overlaps the one before, and shift it down.
+  overlapping = load_row(xs, end - lane_count)
+  overlap = u32(at + lane_count - end)
+  var row = [F32(0); lane_count]
+  for k in 0..lane_count {
+    from = u32(k) + overlap
+    entry = overlapping[from % lane_count]
+    row[k] = if from < lane_count { entry } else { 0.0 }
+  }
+
+  row
+}
+
+// This stops at the end, so that a short vector doesn't drag its neighbors into the cache.
+inline fn prefetch_after(xs: [F16], at: Size) {
+  if at + prefetch_distance < xs.size { xs.prefetch(at + prefetch_distance) }
 }
 
 inline fn Lanes.zero() -> Lanes<n> {

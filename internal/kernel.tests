@@ -4,11 +4,11 @@ import ./samples { Kind }
 
 // These are the limits that the comment at the top of the kernel derives.
 fn expect_accurate(a: [F16], b: [F16]) {
-  found = sum_products(a, b)
+  found = sum_products(a, b, a.size)
   wanted = exact.sums(a, b)
   expect (found.total - wanted.total).abs() <= wanted.magnitude.ldexp(-24) / 100.0
   expect (found.magnitude - wanted.magnitude).abs() <= wanted.magnitude * 0.00003
-  expect sum_squares(a) == sum_products(a, a).total
+  expect sum_squares(a, a.size) == sum_products(a, a, a.size).total
 }
 
 test "random vectors are summed accurately" (seed: u64, left: Kind, right: Kind, size: u8) {
@@ -42,14 +42,25 @@ test "a tiny product survives huge ones that cancel, wherever they are" {
     b[at] = F16.from_f32(x.abs())
   }
 
-  expect sum_products(a, b).total == F64(1).ldexp(-48)
+  expect sum_products(a, b, a.size).total == F64(1).ldexp(-48)
 }
 
 test "every entry is counted once, at every length" {
   for size in 0..=4 * lane_count {
     counting = List.filled_by(size, i => F16.from_f64(F64(i + 1)))
     total = F64(size * (size + 1) / 2)
-    found = sum_products(counting, List.filled(size, F16.from_f32(-1.0)))
+    found = sum_products(counting, List.filled(size, F16.from_f32(-1.0)), size)
     expect found == Sums { total: -total, magnitude: total }
+  }
+}
+
+test "entries after the first `size` are left out" {
+  for size in 0..=4 * lane_count {
+    xs = List.filled_by(
+      size + lane_count,
+      i => F16.from_f32(if i < size { 1.0 } else { F32.nan() }),
+    )
+    expect sum_products(xs, xs, size) == Sums { total: F64(size), magnitude: F64(size) }
+    expect sum_squares(xs, size) == F64(size)
   }
 }
