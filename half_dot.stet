@@ -13,6 +13,10 @@ pub const unit_roundoff: F32 = 1.0 / 16_777_216.0
 // the summation under 0.01 (see the kernel).
 pub const bound_multiple: F32 = 2.0
 
+// A matrix's rows are shared among the cores in jobs of about this size. A smaller matrix stays on
+// the caller's thread.
+const entries_per_job = 1 << 17
+
 // The exact real answer differs from `value` by no more than `bound`.
 pub data Estimate { value: F32, bound: F32 }
 
@@ -120,10 +124,18 @@ pub fn Matrix.norms(self) -> List<Estimate> fails RowNotFinite {
 
 // `estimate_row` gets all the entries from the start of its row on, for the kernel to prefetch.
 fn Matrix.map_rows(self, estimate_row: pure fn([F16]) -> Estimate?) -> List<Estimate> {
-  List.filled_by(@rows, row => {
-    estimate_row(@entries[row * @columns..])
-      else fail RowNotFinite { row, column: count_leading_finite(@row(row)) }
+  claim if succeeds { result.size == @rows }
+
+  var estimates = List.filled(@rows, Estimate { value: 0.0, bound: 0.0 })
+  estimates.parallel_chunks(entries_per_job.ceil_div(@columns), (first_row, edit chunk) => {
+    for offset, edit estimate in chunk {
+      row = first_row + offset
+      estimate = estimate_row(@entries[row * @columns..])
+        else fail RowNotFinite { row, column: count_leading_finite(@row(row)) }
+    }
   })
+
+  estimates
 }
 
 // Returns none if an entry wasn't finite. That shows in the total, so good input is read only once.

@@ -162,8 +162,8 @@ test "a row gives the same result as it does alone" (seed: u64, kind: Kind, rows
   expect_rows_match_vectors(seed, kind, rows % 8, Int(columns) + 1)
 }
 
-test "so do long rows, and many rows" {
-  (rows, columns) = each((3, 4099), (2, 70_001), (700, 201))
+test "so do rows that take several blocks, and matrices that take several jobs" {
+  (rows, columns) = each((3, 4099), (2, entries_per_job + 1), (700, 201))
   expect_rows_match_vectors(4, :any_finite, rows, columns)
 }
 
@@ -188,7 +188,7 @@ test "a bad query is refused, even if there are no rows" {
 
 test "the first bad entry of a matrix is the one reported" {
   var entries = List.filled(700 * 201, F16.from_f32(1.0))
-  (row, column) = each((0, 0), (1, 0), (400, 200), (699, 200))
+  (row, column) = each((0, 0), (1, 0), (660, 200), (699, 200))
   entries[entries.size - 1] = F16.from_f32(F32.nan())
   entries[row * 201 + column] = F16.from_f32(each(not_finite_values()))
   matrix = Matrix.new(entries, 201)
