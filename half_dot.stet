@@ -45,7 +45,7 @@ RowNotFinite is Shown {
   fn text(self) -> Text { "entry {@column} of row {@row} is an infinity or a NaN" }
 }
 
-// The entries don't divide into whole rows, or there isn't at least one column.
+// The entries don't divide into whole rows, or no row could have that many columns.
 pub data BadShape { entries: Size, columns: Int }
 
 BadShape is Shown {
@@ -60,6 +60,7 @@ pub type Matrix { entries: [F16], pub readonly rows: Size, pub readonly columns:
 
 // Returns the dot product. Its bound is 2 × unit roundoff × the sum of the absolute products.
 pub fn dot(a: [F16], b: [F16]) -> Estimate fails SizeMismatch | NotFinite {
+  claim never panics
   claim (fails SizeMismatch) == (a.size != b.size)
   tested claim succeeds == (a.size == b.size and a.all(exact.is_finite) and b.all(exact.is_finite))
   tested claim if succeeds { is_dot_of(result, a, b) }
@@ -72,6 +73,7 @@ pub fn dot(a: [F16], b: [F16]) -> Estimate fails SizeMismatch | NotFinite {
 
 // Returns the Euclidean norm. Its bound is 2 × unit roundoff × the norm.
 pub fn norm(xs: [F16]) -> Estimate fails NotFinite {
+  claim never panics
   claim if succeeds { not (result.value < 0.0) }
   tested claim succeeds == xs.all(exact.is_finite)
   tested claim if succeeds { is_norm_of(result, xs) }
@@ -81,11 +83,15 @@ pub fn norm(xs: [F16]) -> Estimate fails NotFinite {
 }
 
 pub fn Matrix.new(entries: [F16], columns: Int) -> Matrix fails BadShape {
-  claim succeeds == (columns >= 1 and entries.size % columns == 0)
+  claim never panics
+  claim succeeds == (1 <= columns <= 1 << 56 and entries.size % columns == 0)
   claim if succeeds { result.columns == columns and result.entries == entries }
 
-  if columns < 1 or entries.size % columns != 0 { fail BadShape { entries: entries.size, columns } }
-  Matrix { entries, rows: entries.size / columns, columns }
+  if Size.of(columns) is some(width) and width >= 1 and entries.size % width == 0 {
+    return Matrix { entries, rows: entries.size / width, columns: width }
+  }
+
+  fail BadShape { entries: entries.size, columns }
 }
 
 pub fn Matrix.row(self, index: Int) -> [F16] {
@@ -98,6 +104,7 @@ pub fn Matrix.row(self, index: Int) -> [F16] {
 // query.
 pub fn Matrix.dots(self, query: [F16]) -> List<Estimate>
     fails SizeMismatch | NotFinite | RowNotFinite {
+  claim never panics
   claim (fails SizeMismatch) == (query.size != @columns)
   claim if succeeds { result.size == @rows }
   tested claim if succeeds {
@@ -114,6 +121,7 @@ pub fn Matrix.dots(self, query: [F16]) -> List<Estimate>
 
 // Returns each row's norm, exactly as `norm` would.
 pub fn Matrix.norms(self) -> List<Estimate> fails RowNotFinite {
+  claim never panics
   claim if succeeds { result.size == @rows }
   tested claim if succeeds {
     every i in 0..@rows { is_norm_of(result[i], @row(i)) }

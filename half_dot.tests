@@ -176,7 +176,11 @@ test "a matrix has to have whole rows" {
   entries = halves([1.0, 2.0, 3.0])
   columns = each(2, 4, 0, -1, Int.min_value(), Int.max_value())
   expect Matrix.new(entries, columns) fails BadShape { entries: 3, columns }
-  expect Matrix.new([], 0) fails BadShape { entries: 0, columns: 0 }
+}
+
+test "an empty matrix needs a possible number of columns too" {
+  columns = each(0, -1, (1 << 56) + 1, Int.max_value())
+  expect Matrix.new([], columns) fails BadShape { entries: 0, columns }
 }
 
 test "a bad query is refused, even if there are no rows" {
