@@ -1,0 +1,73 @@
+// Checks the optimized package against exact arithmetic, on millions of rows and on very long
+// vectors. Unlike the tests, this runs the processor's vector instructions, and several threads.
+
+import half { F16 }
+import half_dot { Estimate, Matrix, RowNotFinite }
+import random { Rng }
+import ../internal/exact
+import ../internal/samples { Kind }
+
+fn main() {
+  var rng = random.new(1)
+  check_matrix(edit rng, :embedding, 2_000_000, 100)
+  check_long_vectors(edit rng, :positive, 100_000_001)
+  for kind in Kind.all {
+    for columns in 1..=70 { check_matrix(edit rng, kind, 100, columns) }
+    check_matrix(edit rng, kind, 1000, 4099)
+    check_long_vectors(edit rng, kind, 1_000_001)
+  }
+
+  check_first_bad_row_is_reported()
+}
+
+fn check_matrix(edit rng: Rng, kind: Kind, rows: Size, columns: Size) {
+  entries = samples.vector(edit rng, kind, rows * columns)
+  query = samples.vector(edit rng, kind, columns)
+  matrix = Matrix.new(entries, columns)
+  dots = matrix.dots(query)
+  norms = matrix.norms()
+  for i in 0..rows {
+    check_dot(dots[i], matrix.row(i), query)
+    check_norm(norms[i], matrix.row(i))
+    if dots[i] != half_dot.dot(matrix.row(i), query) or norms[i] != half_dot.norm(matrix.row(i)) {
+      panic("row {i} of a {kind} matrix gives another result alone")
+    }
+  }
+}
+
+fn check_long_vectors(edit rng: Rng, kind: Kind, size: Size) {
+  var a = samples.vector(edit rng, kind, size), b = samples.vector(edit rng, kind, size)
+  dot = half_dot.dot(a, b)
+  norm = half_dot.norm(a)
+  check_dot(dot, a, b)
+  check_norm(norm, a)
+
+  a.push(F16.from_bits(0))
+  b.push(F16.from_bits(0))
+  if half_dot.dot(a, b) != dot or half_dot.norm(a) != norm { panic("a zero changed a result") }
+}
+
+// Every row from the middle on is bad, so the threads race to report one.
+fn check_first_bad_row_is_reported() {
+  entries =
+    List.filled_by(10_000_000, i => F16.from_f32(if i < 5_000_007 { 1.0 } else { F32.nan() }))
+  _ = Matrix.new(entries, 100).norms() catch RowNotFinite { row: 50_000, column: 7 } { return }
+  panic("a NaN wasn't refused")
+}
+
+fn check_dot(found: Estimate, a: [F16], b: [F16]) {
+  sums = exact.sums(a, b)
+  check_estimate(found, sums.total, sums.magnitude)
+}
+
+fn check_norm(found: Estimate, xs: [F16]) {
+  length = exact.sums(xs, xs).total.sqrt()
+  check_estimate(found, length, length)
+}
+
+// This asks for more than the bound: the last rounding, and a hundredth of one for all the rest.
+fn check_estimate(found: Estimate, answer: F64, scale: F64) {
+  is_accurate = (F64(found.value) - answer).abs() <= (answer.abs() + scale / 100.0).ldexp(-24)
+  is_stated_bound = (F64(found.bound).ldexp(23) - scale).abs() <= scale * 0.00003
+  if not (is_accurate and is_stated_bound) { panic("got {found} for {answer}, at scale {scale}") }
+}
