@@ -178,9 +178,13 @@ spec fn is_norm_of(estimate: Estimate, xs: [F16]) -> Bool {
   is_estimate_of(estimate, length, length)
 }
 
-// Says that the bound holds, and that it's 2^-23 of the scale, to within 0.003%.
+// Says that the bound holds, and that it's 2^-23 of the scale, to within 0.003%. The error may only
+// be the last rounding, and a hundredth of a unit roundoff for all the rest.
 spec fn is_estimate_of(estimate: Estimate, answer: F64, scale: F64) -> Bool {
+  error = (F64(estimate.value) - answer).abs()
   bound = F64(estimate.bound)
   stated = scale / 8_388_608.0
-  (F64(estimate.value) - answer).abs() <= bound and (bound - stated).abs() <= stated * 0.00003
+  error <= bound
+    and error <= (answer.abs() + scale / 100.0) / 16_777_216.0
+    and (bound - stated).abs() <= stated * 0.00003
 }

@@ -33,6 +33,15 @@ test "the bound holds when rounding the answer costs the most" {
   expect dot(xs, xs) == Estimate { value: 1.0, bound: 2.0 * unit_roundoff }
 }
 
+test "products that cancel leave far less error than the bound" {
+  var rng = random.new(5)
+  kind = each(Kind.all)
+  xs = samples.vector(edit rng, kind, 5000)
+  ys = samples.vector(edit rng, kind, 5000)
+  found = dot(xs + xs.reversed(), ys + ys.reversed().map(y => F16.from_f32(-y.to_f32())))
+  expect found.value.abs() <= found.bound / 200.0
+}
+
 test "a long dot product doesn't drift" {
   tenths = List.filled(100_000, F16.from_f32(0.1))
   tenth = F64(tenths[0].to_f32())
@@ -93,6 +102,12 @@ test "a norm's bound holds" (seed: u64, kind: Kind, size: u16) {
   xs = samples.vector(edit rng, kind, size % 10_000)
   found = norm(xs)
   expect (F64(found.value) - exact.sums(xs, xs).total.sqrt()).abs() <= F64(found.bound)
+}
+
+test "a norm is rounded only once" {
+  // Rounding the sum of squares first would give the F32 below, which is off by almost 1.5u.
+  found = norm([F16.from_f32(1.0), F16.from_bits(0x114a)])
+  expect found.value == 1.0 + 4.0 * unit_roundoff
 }
 
 test "the norm of nothing, or of zeros, is exactly +0" {
