@@ -11,6 +11,7 @@ fn main() {
   var rng = random.new(1)
   check_matrix(edit rng, :embedding, 2_000_000, 100)
   check_long_vectors(edit rng, :positive, 100_000_001)
+  check_equal_entries(F16.from_bits(0x3bff), 100_000_000)
   for kind in Kind.all {
     for columns in 1..=70 { check_matrix(edit rng, kind, 100, columns) }
     check_matrix(edit rng, kind, 1000, 4099)
@@ -45,6 +46,13 @@ fn check_long_vectors(edit rng: Rng, kind: Kind, size: Size) {
   a.push(F16.from_bits(0))
   b.push(F16.from_bits(0))
   if half_dot.dot(a, b) != dot or half_dot.norm(a) != norm { panic("a zero changed a result") }
+}
+
+// The roundings of random entries cancel out. These all go the same way, so any drift adds up.
+fn check_equal_entries(entry: F16, size: Size) {
+  xs = List.filled(size, entry)
+  check_dot(half_dot.dot(xs, xs), xs, xs)
+  check_norm(half_dot.norm(xs), xs)
 }
 
 // Every row from the middle on is bad, so the threads race to report one.

@@ -31,6 +31,17 @@ test "so are products that are each too small to change the running sum" {
   expect_accurate(xs, xs)
 }
 
+test "so are magnitudes that are each too small to change the running one" {
+  // Each lane loses all of its products but the first, which is as far off as a block can be.
+  xs = List.filled_by(block_size, i => if i < lane_count {
+    F16.from_f32(1.0)
+  } else {
+    F16.from_f32(F32(1).ldexp(-12))
+  })
+
+  expect_accurate(xs, xs)
+}
+
 test "a tiny product survives huge ones that cancel, wherever they are" {
   // The three meet in one lane, in each round of joining the lanes, and in separate blocks.
   step = each(lane_count, 1, 2, 4, 8, block_size)
@@ -43,6 +54,15 @@ test "a tiny product survives huge ones that cancel, wherever they are" {
   }
 
   expect sum_products(a, b, a.size).total == F64(1).ldexp(-48)
+}
+
+test "blocks are added up in double precision" {
+  // In single precision, 1 would swallow the second block's 2^-48.
+  var xs = List.filled(block_size + 1, F16.from_bits(0))
+  xs[0] = F16.from_f32(1.0)
+  xs[block_size] = F16.from_bits(1)
+  both = 1.0 + F64(1).ldexp(-48)
+  expect sum_products(xs, xs, xs.size) == Sums { total: both, magnitude: both }
 }
 
 test "every entry is counted once, at every length" {
