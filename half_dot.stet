@@ -63,6 +63,7 @@ pub fn dot(a: [F16], b: [F16]) -> Estimate fails SizeMismatch | NotFinite {
   claim never panics
   claim (fails SizeMismatch) == (a.size != b.size)
   tested claim succeeds == (a.size == b.size and a.all(exact.is_finite) and b.all(exact.is_finite))
+  tested claim if fails NotFinite { index } { is_first_bad(index, a, b) }
   tested claim if succeeds { is_dot_of(result, a, b) }
 
   if a.size != b.size { fail SizeMismatch { left: a.size, right: b.size } }
@@ -76,6 +77,7 @@ pub fn norm(xs: [F16]) -> Estimate fails NotFinite {
   claim never panics
   claim if succeeds { not (result.value < 0.0) }
   tested claim succeeds == xs.all(exact.is_finite)
+  tested claim if fails NotFinite { index } { is_first_bad(index, xs, xs) }
   tested claim if succeeds { is_norm_of(result, xs) }
   tested claim if succeeds { (result.value == 0.0) == xs.all(exact.is_zero) }
 
@@ -97,6 +99,10 @@ pub fn Matrix.new(entries: [F16], columns: Int) -> Matrix fails BadShape {
 pub fn Matrix.row(self, index: Int) -> [F16] {
   require 0 <= index < @rows
 
+  claim never panics
+  claim result.size == @columns
+  claim every column, entry in result { entry == @entries[index * @columns + column] }
+
   @entries[index * @columns..(index + 1) * @columns]
 }
 
@@ -107,6 +113,13 @@ pub fn Matrix.dots(self, query: [F16]) -> List<Estimate>
   claim never panics
   claim (fails SizeMismatch) == (query.size != @columns)
   claim if succeeds { result.size == @rows }
+  tested claim succeeds
+    == (query.size == @columns and query.all(exact.is_finite) and @entries.all(exact.is_finite))
+  tested claim if fails NotFinite { index } { is_first_bad(index, query, query) }
+  tested claim if fails RowNotFinite { row, column } {
+    query.all(exact.is_finite) and @is_first_bad(row, column)
+  }
+
   tested claim if succeeds {
     every i in 0..@rows { is_dot_of(result[i], @row(i), query) }
   }
@@ -123,6 +136,8 @@ pub fn Matrix.dots(self, query: [F16]) -> List<Estimate>
 pub fn Matrix.norms(self) -> List<Estimate> fails RowNotFinite {
   claim never panics
   claim if succeeds { result.size == @rows }
+  tested claim succeeds == @entries.all(exact.is_finite)
+  tested claim if fails RowNotFinite { row, column } { @is_first_bad(row, column) }
   tested claim if succeeds {
     every i in 0..@rows { is_norm_of(result[i], @row(i)) }
   }
@@ -166,6 +181,17 @@ fn bound_for(scale: F32) -> F32 { bound_multiple * unit_roundoff * scale }
 
 fn count_leading_finite(xs: [F16]) -> Size {
   xs.find_where(x => not x.to_f32().is_finite()) else xs.size
+}
+
+// Says that `index` is the first place where either vector has an infinity or a NaN.
+spec fn is_first_bad(index: Int, a: [F16], b: [F16]) -> Bool {
+  0 <= index < min(a.size, b.size)
+    and not (exact.is_finite(a[index]) and exact.is_finite(b[index]))
+    and every i in 0..index { exact.is_finite(a[i]) and exact.is_finite(b[i]) }
+}
+
+spec fn Matrix.is_first_bad(self, row: Int, column: Int) -> Bool {
+  0 <= column < @columns and is_first_bad(row * @columns + column, @entries, @entries)
 }
 
 spec fn is_dot_of(estimate: Estimate, a: [F16], b: [F16]) -> Bool {

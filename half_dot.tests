@@ -215,6 +215,28 @@ test "the first bad entry of a matrix is the one reported" {
   expect matrix.norms() fails RowNotFinite { row, column }
 }
 
+test "a bad query is reported before a bad row" {
+  bad = halves([1.0, F32.nan(), F32.infinity()])
+  expect Matrix.new(bad, 3).dots(bad) fails NotFinite { index: 1 }
+}
+
+test "a bad entry is found in every lane of every kind of row" {
+  // These are shorter than the lanes, as long, and longer with and without entries left over.
+  columns = each(1, 15, 16, 17, 32, 47)
+  bad = F16.from_bits(each(0x7c00, 0xfc00, 0x7c01, 0xffff))
+  zeros = List.filled(columns, F16.from_bits(0))
+  for column in 0..columns {
+    var xs = copy zeros
+    xs[column] = bad
+    entries = zeros + xs + xs
+    expect dot(xs, zeros) fails NotFinite { index: column }
+    expect dot(zeros, xs) fails NotFinite { index: column }
+    expect norm(xs) fails NotFinite { index: column }
+    expect Matrix.new(entries, columns).dots(zeros) fails RowNotFinite { row: 1, column }
+    expect Matrix.new(entries, columns).norms() fails RowNotFinite { row: 1, column }
+  }
+}
+
 test "each failure says what's wrong" {
   expect "{SizeMismatch { left: 3, right: 4 }}" == "one vector has 3 entries, and the other has 4"
   expect "{NotFinite { index: 7 }}" == "entry 7 is an infinity or a NaN"
