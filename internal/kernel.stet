@@ -13,6 +13,7 @@
 // negative, and is off by at most about 260 u + 2^-17 of itself, which is under 0.003%.
 
 import half { F16, F16Pair }
+import ./model { Lane }
 
 // Entry i always goes to lane i % 16, so the result is the same on every processor, and appending
 // zeros can't change it.
@@ -37,6 +38,8 @@ type Lanes<n> { sums: [F32; n], compensations: [F32; n], magnitudes: [F32; n] }
 pub simd fn sum_products(a: [F16], b: [F16], size: Size) -> Sums {
   require size <= a.size, size <= b.size
 
+  claim is_modeled(result, a[..size], b[..size])
+
   sum_blocks(a, b, size)
 }
 
@@ -44,14 +47,28 @@ pub simd fn sum_products(a: [F16], b: [F16], size: Size) -> Sums {
 pub simd fn sum_squares(xs: [F16], size: Size) -> F64 {
   require size <= xs.size
 
+  claim identical(result, model.totals(xs[..size], xs[..size]).total())
+
   sum_blocks(xs, xs, size).total
 }
 
 inline fn sum_blocks(a: [F16], b: [F16], size: Size) -> Sums {
   require size <= a.size, size <= b.size
 
+  claim is_modeled(result, a[..size], b[..size])
+
   var total = 0.0, compensation = 0.0, magnitude = 0.0
+  spec var count = 0
   for start in 0..size by block_size {
+    invariant start == count * block_size
+    invariant identical(
+      model.Totals { sum: total, compensation, magnitude },
+      model.blocks(a[..size], b[..size], count),
+    )
+
+    prove model.block(a[..size], count) == a[start..min(start + block_size, size)]
+    prove model.block(b[..size], count) == b[start..min(start + block_size, size)]
+    spec count += 1
     block = sum_block(a, b, start, min(start + block_size, size))
     sum = total + block.total
     added = sum - total
@@ -66,8 +83,18 @@ inline fn sum_blocks(a: [F16], b: [F16], size: Size) -> Sums {
 inline fn sum_block(a: [F16], b: [F16], start: Size, end: Size) -> Sums {
   require start <= end, end <= a.size, end <= b.size
 
+  spec xs = a[start..end]
+  spec ys = b[start..end]
+  claim identical(result.total, model.joined(xs, ys, 0, 1).total())
+  claim identical(result.magnitude, F64(model.joined(xs, ys, 0, 1).magnitude))
+
   var lanes = Lanes<lane_count>.zero(), at: Size = start
   while at + lane_count <= end {
+    invariant start <= at <= end and (at - start) % lane_count == 0
+    invariant every k in 0..lane_count {
+      identical(lanes.lane(k), model.lane(xs, ys, k, (at - start) / lane_count))
+    }
+
     prefetch_after(a, at)
     prefetch_after(b, at)
     lanes.add_products(load_row(a, at), load_row(b, at))
@@ -78,6 +105,8 @@ inline fn sum_block(a: [F16], b: [F16], start: Size, end: Size) -> Sums {
     lanes.add_products(load_last_row(a, at, end), load_last_row(b, at, end))
   }
 
+  prove every k in 0..lane_count { identical(lanes.lane(k), model.joined(xs, ys, k, 16)) }
+
   one = halve<2, 1>(halve<4, 2>(halve<8, 4>(halve<16, 8>(lanes))))
   Sums { total: F64(one.sums[0]) + F64(one.compensations[0]), magnitude: F64(one.magnitudes[0]) }
 }
@@ -85,6 +114,8 @@ inline fn sum_block(a: [F16], b: [F16], start: Size, end: Size) -> Sums {
 // Each pair goes to two neighboring lanes, which lets one instruction load and widen the whole row.
 inline fn load_row(xs: [F16], at: Size) -> Row {
   require at + lane_count <= xs.size
+
+  claim every k in 0..lane_count { identical(result[k], xs[at + k].to_f32()) }
 
   var row = [F32(0); lane_count]
   for k in 0..lane_count / 2 {
@@ -100,6 +131,10 @@ inline fn load_row(xs: [F16], at: Size) -> Row {
 inline fn load_last_row(xs: [F16], at: Size, end: Size) -> Row {
   require at < end < at + lane_count, end <= xs.size
 
+  claim every k in 0..lane_count {
+    identical(result[k], model.entry(xs[..end], at + k).to_f32())
+  }
+
   if end < lane_count {
     var padded = [F16.from_bits(0); lane_count]
     padded[..end - at].copy_from(xs[at..end])
@@ -107,10 +142,13 @@ inline fn load_last_row(xs: [F16], at: Size, end: Size) -> Row {
   }
 
   // It's much faster to load a whole row that overlaps the one before, and shift it down.
+  prove identical(F16.from_bits(0).to_f32(), 0.0)
   overlapping = load_row(xs, end - lane_count)
   overlap = u32(at + lane_count - end)
   var row = [F32(0); lane_count]
   for k in 0..lane_count {
+    invariant every j in 0..k { identical(row[j], model.entry(xs[..end], at + j).to_f32()) }
+
     from = u32(k) + overlap
     entry = overlapping[from % lane_count]
     row[k] = if from < lane_count { entry } else { 0.0 }
@@ -131,6 +169,10 @@ inline fn Lanes.zero() -> Lanes<n> {
 // This is TwoSum, with each use of the product fused into its addition. F16Pair's own mul_add
 // would round to half precision.
 inline fn Lanes.add_products(edit self, a: [F32; n], b: [F32; n]) {
+  claim every k in 0..n {
+    identical(@lane(k), (old self).lane(k).with_product(a[k], b[k]))
+  }
+
   for k in 0..n {
     sum = a[k].mul_add(b[k], @sums[k])
     added = sum - @sums[k]
@@ -144,6 +186,10 @@ inline fn Lanes.add_products(edit self, a: [F32; n], b: [F32; n]) {
 inline fn halve<wide, narrow>(lanes: Lanes<wide>) -> Lanes<narrow> {
   require wide == 2 * narrow
 
+  claim every k in 0..narrow {
+    identical(result.lane(k), lanes.lane(k).joined_to(lanes.lane(k + narrow)))
+  }
+
   var halved = Lanes<narrow>.zero()
   for k in 0..narrow {
     (low, high) = (lanes.sums[k], lanes.sums[k + narrow])
@@ -156,4 +202,15 @@ inline fn halve<wide, narrow>(lanes: Lanes<wide>) -> Lanes<narrow> {
   }
 
   halved
+}
+
+spec fn Lanes.lane(self, k: Int) -> Lane {
+  require 0 <= k < n
+
+  Lane { sum: @sums[k], compensation: @compensations[k], magnitude: @magnitudes[k] }
+}
+
+pub spec fn is_modeled(sums: Sums, a: [F16], b: [F16]) -> Bool {
+  totals = model.totals(a, b)
+  identical(sums.total, totals.total()) and identical(sums.magnitude, totals.magnitude)
 }
