@@ -68,8 +68,9 @@ pub fn dot(a: [F16], b: [F16]) -> Estimate fails SizeMismatch | NotFinite {
 
   if a.size != b.size { fail SizeMismatch { left: a.size, right: b.size } }
 
-  dot_from(kernel.sum_products(a, b, a.size))
-    else fail NotFinite { index: min(count_leading_finite(a), count_leading_finite(b)) }
+  estimate = dot_from(kernel.sum_products(a, b, a.size))
+  if estimate.value.is_finite() { return estimate }
+  fail NotFinite { index: min(count_leading_finite(a), count_leading_finite(b)) }
 }
 
 // Returns the Euclidean norm. Its bound is 2 × unit roundoff × the norm.
@@ -81,7 +82,9 @@ pub fn norm(xs: [F16]) -> Estimate fails NotFinite {
   tested claim if succeeds { is_norm_of(result, xs) }
   tested claim if succeeds { (result.value == 0.0) == xs.all(exact.is_zero) }
 
-  norm_from(kernel.sum_squares(xs, xs.size)) else fail NotFinite { index: count_leading_finite(xs) }
+  estimate = norm_from(kernel.sum_squares(xs, xs.size))
+  if estimate.value.is_finite() { return estimate }
+  fail NotFinite { index: count_leading_finite(xs) }
 }
 
 pub fn Matrix.new(entries: [F16], columns: Int) -> Matrix fails BadShape {
@@ -146,31 +149,27 @@ pub fn Matrix.norms(self) -> List<Estimate> fails RowNotFinite {
 }
 
 // `estimate_row` gets all the entries from the start of its row on, for the kernel to prefetch.
-fn Matrix.map_rows(self, estimate_row: pure fn([F16]) -> Estimate?) -> List<Estimate> {
+fn Matrix.map_rows(self, estimate_row: pure fn([F16]) -> Estimate) -> List<Estimate> {
   claim if succeeds { result.size == @rows }
 
+  // The prover can't follow a parallel loop that fails, so bad rows are looked for afterward.
   var estimates = List.filled(@rows, Estimate { value: 0.0, bound: 0.0 })
   estimates.parallel_chunks(entries_per_job.ceil_div(@columns), (first_row, edit chunk) => {
     for offset, edit estimate in chunk {
-      row = first_row + offset
-      estimate = estimate_row(@entries[row * @columns..])
-        else fail RowNotFinite { row, column: count_leading_finite(@row(row)) }
+      estimate = estimate_row(@entries[(first_row + offset) * @columns..])
     }
   })
 
-  estimates
+  row = estimates.find_where(estimate => not estimate.value.is_finite()) else return estimates
+  fail RowNotFinite { row, column: count_leading_finite(@row(row)) }
 }
 
-// Returns none if an entry wasn't finite. That shows in the total, so good input is read only once.
-fn dot_from(sums: kernel.Sums) -> Estimate? {
-  if not sums.total.is_finite() { return none }
+// If an entry wasn't finite, the value isn't either, so good input is read only once.
+fn dot_from(sums: kernel.Sums) -> Estimate {
   Estimate { value: F32(sums.total), bound: bound_for(F32(sums.magnitude)) }
 }
 
-// Returns none if an entry wasn't finite.
-fn norm_from(sum_of_squares: F64) -> Estimate? {
-  if not sum_of_squares.is_finite() { return none }
-
+fn norm_from(sum_of_squares: F64) -> Estimate {
   // The root is taken in F64, so that the only rounding that matters is the last one.
   value = F32(sum_of_squares.sqrt())
   Estimate { value, bound: bound_for(value) }
