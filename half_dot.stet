@@ -5,6 +5,7 @@ pub module
 import half { F16 }
 import ./internal/exact
 import ./internal/kernel
+import ./internal/model
 
 // The largest relative error of rounding a number to an F32, which is 2^-24.
 pub const unit_roundoff: F32 = 1.0 / 16_777_216.0
@@ -62,6 +63,8 @@ pub type Matrix { entries: [F16], pub readonly rows: Size, pub readonly columns:
 pub fn dot(a: [F16], b: [F16]) -> Estimate fails SizeMismatch | NotFinite {
   claim never panics
   claim (fails SizeMismatch) == (a.size != b.size)
+  claim succeeds == (a.size == b.size and modeled_dot(a, b).value.is_finite())
+  claim if succeeds { identical(result, modeled_dot(a, b)) }
   tested claim succeeds == (a.size == b.size and a.all(exact.is_finite) and b.all(exact.is_finite))
   tested claim if fails NotFinite { index } { is_first_bad(index, a, b) }
   tested claim if succeeds { is_dot_of(result, a, b) }
@@ -76,6 +79,8 @@ pub fn dot(a: [F16], b: [F16]) -> Estimate fails SizeMismatch | NotFinite {
 // Returns the Euclidean norm. Its bound is 2 × unit roundoff × the norm.
 pub fn norm(xs: [F16]) -> Estimate fails NotFinite {
   claim never panics
+  claim succeeds == modeled_norm(xs).value.is_finite()
+  claim if succeeds { identical(result, modeled_norm(xs)) }
   claim if succeeds { not (result.value < 0.0) }
   tested claim succeeds == xs.all(exact.is_finite)
   tested claim if fails NotFinite { index } { is_first_bad(index, xs, xs) }
@@ -116,6 +121,14 @@ pub fn Matrix.dots(self, query: [F16]) -> List<Estimate>
   claim never panics
   claim (fails SizeMismatch) == (query.size != @columns)
   claim if succeeds { result.size == @rows }
+  claim if query.size == @columns and count_leading_finite(query) == query.size {
+    succeeds == every i in 0..@rows { dot(@row(i), query) succeeds }
+  }
+
+  claim if succeeds {
+    every i in 0..@rows { identical(result[i], dot(@row(i), query)) }
+  }
+
   tested claim succeeds
     == (query.size == @columns and query.all(exact.is_finite) and @entries.all(exact.is_finite))
   tested claim if fails NotFinite { index } { is_first_bad(index, query, query) }
@@ -132,35 +145,70 @@ pub fn Matrix.dots(self, query: [F16]) -> List<Estimate>
   index = count_leading_finite(query)
   if index < query.size { fail NotFinite { index } }
 
-  @map_rows(rest => dot_from(kernel.sum_products(rest, query, @columns)))
+  estimates = @map_rows(rest => dot_from(kernel.sum_products(rest, query, @columns)))
+  @refuse_bad_rows(estimates)
+  estimates
 }
 
 // Returns each row's norm, exactly as `norm` would.
 pub fn Matrix.norms(self) -> List<Estimate> fails RowNotFinite {
   claim never panics
   claim if succeeds { result.size == @rows }
+  claim succeeds == every i in 0..@rows { norm(@row(i)) succeeds }
+  claim if succeeds {
+    every i in 0..@rows { identical(result[i], norm(@row(i))) }
+  }
+
   tested claim succeeds == @entries.all(exact.is_finite)
   tested claim if fails RowNotFinite { row, column } { @is_first_bad(row, column) }
   tested claim if succeeds {
     every i in 0..@rows { is_norm_of(result[i], @row(i)) }
   }
 
-  @map_rows(rest => norm_from(kernel.sum_squares(rest, @columns)))
+  estimates = @map_rows(rest => norm_from(kernel.sum_squares(rest, @columns)))
+  @refuse_bad_rows(estimates)
+  estimates
 }
 
 // `estimate_row` gets all the entries from the start of its row on, for the kernel to prefetch.
-fn Matrix.map_rows(self, estimate_row: pure fn([F16]) -> Estimate) -> List<Estimate> {
-  claim if succeeds { result.size == @rows }
+inline fn Matrix.map_rows(self, estimate_row: pure fn([F16]) -> Estimate) -> List<Estimate> {
+  claim result.size == @rows
+  claim every i in 0..@rows { identical(result[i], estimate_row(@entries_from(i))) }
 
-  // The prover can't follow a parallel loop that fails, so bad rows are looked for afterward.
   var estimates = List.filled(@rows, Estimate { value: 0.0, bound: 0.0 })
   estimates.parallel_chunks(entries_per_job.ceil_div(@columns), (first_row, edit chunk) => {
+    invariant estimates.size == @rows
+    invariant every i in 0..min(first_row, @rows) {
+      identical(estimates[i], estimate_row(@entries_from(i)))
+    }
+
     for offset, edit estimate in chunk {
-      estimate = estimate_row(@entries[(first_row + offset) * @columns..])
+      invariant every i in 0..offset {
+        identical(chunk[i], estimate_row(@entries_from(first_row + i)))
+      }
+
+      estimate = estimate_row(@entries_from(first_row + offset))
     }
   })
 
-  row = estimates.find_where(estimate => not estimate.value.is_finite()) else return estimates
+  estimates
+}
+
+fn Matrix.entries_from(self, row: Int) -> [F16] {
+  require 0 <= row < @rows
+
+  claim result.size >= @columns and result[..@columns] == @row(row)
+
+  @entries[row * @columns..]
+}
+
+// This comes after the parallel loop, since the prover can't follow one that fails.
+fn Matrix.refuse_bad_rows(self, estimates: [Estimate]) fails RowNotFinite {
+  require estimates.size == @rows
+
+  claim succeeds == every estimate in estimates { estimate.value.is_finite() }
+
+  row = estimates.find_where(estimate => not estimate.value.is_finite()) else return
   fail RowNotFinite { row, column: count_leading_finite(@row(row)) }
 }
 
@@ -213,3 +261,10 @@ spec fn is_estimate_of(estimate: Estimate, answer: F64, scale: F64) -> Bool {
     and error <= (answer.abs() + scale / 100.0) / 16_777_216.0
     and (bound - stated).abs() <= stated * 0.00003
 }
+
+spec fn modeled_dot(a: [F16], b: [F16]) -> Estimate {
+  totals = model.totals(a, b)
+  dot_from(kernel.Sums { total: totals.total(), magnitude: totals.magnitude })
+}
+
+spec fn modeled_norm(xs: [F16]) -> Estimate { norm_from(model.totals(xs, xs).total()) }
