@@ -1,0 +1,61 @@
+// Rules that compare two calls. This file is only here for its proofs, and can't be imported.
+
+import half { F16 }
+import ./half_dot { dot, norm }
+import ./internal/model
+
+spec fn with_zero(xs: [F16]) -> [F16] { xs + [F16.from_bits(0)] }
+
+pub proof fn odd_dot_is_as_if_padded(a: [F16], b: [F16]) {
+  require a.size == b.size, a.size % 2 == 1
+
+  claim (dot(with_zero(a), with_zero(b)) succeeds) == (dot(a, b) succeeds)
+  claim if dot(a, b) returns found { identical(dot(with_zero(a), with_zero(b)), found) }
+
+  blocks_ignore_zero(a, b, (a.size + 4095) / 4096)
+}
+
+pub proof fn odd_norm_is_as_if_padded(xs: [F16]) {
+  require xs.size % 2 == 1
+
+  claim (norm(with_zero(xs)) succeeds) == (norm(xs) succeeds)
+  claim if norm(xs) returns found { identical(norm(with_zero(xs)), found) }
+
+  blocks_ignore_zero(xs, xs, (xs.size + 4095) / 4096)
+}
+
+proof fn blocks_ignore_zero(a: [F16], b: [F16], count: Int) {
+  require a.size == b.size, a.size % 2 == 1
+
+  claim identical(model.blocks(with_zero(a), with_zero(b), count), model.blocks(a, b, count))
+
+  if count > 0 {
+    blocks_ignore_zero(a, b, count - 1)
+    if 4096 * (count - 1) <= a.size < 4096 * count {
+      prove model.block(with_zero(a), count - 1) == with_zero(model.block(a, count - 1))
+      prove model.block(with_zero(b), count - 1) == with_zero(model.block(b, count - 1))
+      joined_ignores_zero(model.block(a, count - 1), model.block(b, count - 1), 0, 1)
+    } else {
+      prove model.block(with_zero(a), count - 1) == model.block(a, count - 1)
+      prove model.block(with_zero(b), count - 1) == model.block(b, count - 1)
+    }
+  }
+}
+
+proof fn joined_ignores_zero(a: [F16], b: [F16], k: Int, width: Int) {
+  require a.size % 2 == 1
+  decreases 32 - width
+
+  claim identical(model.joined(with_zero(a), with_zero(b), k, width), model.joined(a, b, k, width))
+
+  if 1 <= width < 16 {
+    joined_ignores_zero(a, b, k, 2 * width)
+    joined_ignores_zero(a, b, k + width, 2 * width)
+  } else {
+    lane_ignores_zero(a, b, k, (a.size + 15) / 16)
+  }
+}
+
+proof fn lane_ignores_zero(a: [F16], b: [F16], k: Int, rows: Int) {
+  claim identical(model.lane(with_zero(a), with_zero(b), k, rows), model.lane(a, b, k, rows))
+}
