@@ -4,8 +4,11 @@ pub module
 
 import half { F16 }
 import ./internal/exact
+import ./internal/givens
+import ./internal/every_half
 import ./internal/kernel
 import ./internal/model
+import ./internal/not_finite
 
 // The largest relative error of rounding a number to an F32, which is 2^-24.
 pub const unit_roundoff: F32 = 1.0 / 16_777_216.0
@@ -65,12 +68,14 @@ pub fn dot(a: [F16], b: [F16]) -> Estimate fails SizeMismatch | NotFinite {
   claim (fails SizeMismatch) == (a.size != b.size)
   claim succeeds == (a.size == b.size and modeled_dot(a, b).value.is_finite())
   claim if succeeds { identical(result, modeled_dot(a, b)) }
+  claim if succeeds and givens.hold() { a.all(exact.is_finite) and b.all(exact.is_finite) }
   tested claim succeeds == (a.size == b.size and a.all(exact.is_finite) and b.all(exact.is_finite))
   tested claim if fails NotFinite { index } { is_first_bad(index, a, b) }
   tested claim if succeeds { is_dot_of(result, a, b) }
 
   if a.size != b.size { fail SizeMismatch { left: a.size, right: b.size } }
 
+  proof not_finite.spoils_total(a, b)
   estimate = dot_from(kernel.sum_products(a, b, a.size))
   if estimate.value.is_finite() { return estimate }
   fail NotFinite { index: min(count_leading_finite(a), count_leading_finite(b)) }
@@ -82,11 +87,13 @@ pub fn norm(xs: [F16]) -> Estimate fails NotFinite {
   claim succeeds == modeled_norm(xs).value.is_finite()
   claim if succeeds { identical(result, modeled_norm(xs)) }
   claim if succeeds { not (result.value < 0.0) }
+  claim if succeeds and givens.hold() { xs.all(exact.is_finite) }
   tested claim succeeds == xs.all(exact.is_finite)
   tested claim if fails NotFinite { index } { is_first_bad(index, xs, xs) }
   tested claim if succeeds { is_norm_of(result, xs) }
   tested claim if succeeds { (result.value == 0.0) == xs.all(exact.is_zero) }
 
+  proof not_finite.spoils_total(xs, xs)
   estimate = norm_from(kernel.sum_squares(xs, xs.size))
   if estimate.value.is_finite() { return estimate }
   fail NotFinite { index: count_leading_finite(xs) }
@@ -227,6 +234,10 @@ fn norm_from(sum_of_squares: F64) -> Estimate {
 fn bound_for(scale: F32) -> F32 { bound_multiple * unit_roundoff * scale }
 
 fn count_leading_finite(xs: [F16]) -> Size {
+  claim result <= xs.size and every i in 0..result { exact.is_finite(xs[i]) }
+  claim result == xs.size or not exact.is_finite(xs[result])
+
+  prove every x in xs { x.to_f32().is_finite() == exact.is_finite(x) } by { every_half.value_of(x) }
   xs.find_where(x => not x.to_f32().is_finite()) else xs.size
 }
 
