@@ -20,8 +20,8 @@ pub spec fn hold() -> Bool {
 // An F32 holds the product of two half floats, so fusing it with an addition changes nothing.
 pub fn is_product_exact(x: F16, y: F16, addend: F32) -> Bool {
   product = x.to_f32() * y.to_f32()
-  is_same(F64(product), F64(x.to_f32()) * F64(y.to_f32()))
-    and is_same(F64(x.to_f32().mul_add(y.to_f32(), addend)), F64(product + addend))
+  F64(product).bits() == (F64(x.to_f32()) * F64(y.to_f32())).bits()
+    and x.to_f32().mul_add(y.to_f32(), addend).bits() == (product + addend).bits()
 }
 
 // Knuth's TwoSum finds the exact error of an addition (The Art of Computer Programming, volume 2,
@@ -33,5 +33,3 @@ pub fn is_two_sum_exact(a: F32, b: F32) -> Bool {
   error = (a - (sum - added)) + (b - added)
   F64(sum) + F64(error) == F64(a) + F64(b)
 }
-
-fn is_same(a: F64, b: F64) -> Bool { a == b or (a.is_nan() and b.is_nan()) }

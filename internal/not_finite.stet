@@ -76,6 +76,12 @@ proof fn spoils_sum(x: F16, y: F16, sum: F32) {
 
   unfold givens.hold()
   prove givens.is_product_exact(x, y, sum)
+  prove identical(x.to_f32().mul_add(y.to_f32(), sum), x.to_f32() * y.to_f32() + sum)
   every_half.value_of(x)
   every_half.value_of(y)
+  spoils_unfused(x.to_f32(), y.to_f32(), sum)
+}
+
+proof fn spoils_unfused(x: F32, y: F32, sum: F32) {
+  claim if (x * y + sum).is_finite() { x.is_finite() and y.is_finite() and sum.is_finite() }
 }

@@ -4,7 +4,7 @@
 import half { F16 }
 import ./every_half
 import ./exact { Sums }
-import ./rounding { is_near, is_scale }
+import ./rounding { Terms, is_near, is_scale, is_true_sum }
 
 // The sum of some products, and the sum of their absolute values.
 pub spec data Tally { total: Int, magnitude: Int }
@@ -106,6 +106,26 @@ pub proof fn sums_add_up(left: Tally, right: Tally) {
   sums_are_in_range(both)
   floats_add_up(left.total, right.total, both.magnitude)
   floats_add_up(left.magnitude, right.magnitude, both.magnitude)
+}
+
+pub spec fn totals(left: Sums, right: Sums, both: Sums) -> Terms {
+  Terms { a: left.total, b: right.total, sum: both.total }
+}
+
+pub spec fn magnitudes(left: Sums, right: Sums, both: Sums) -> Terms {
+  Terms { a: left.magnitude, b: right.magnitude, sum: both.magnitude }
+}
+
+pub proof fn parts_fit(left: Sums, right: Sums, both: Sums) {
+  spec scale = both.magnitude
+
+  require add_up(left, right, both), is_scale(scale)
+
+  claim left.magnitude + right.magnitude <= scale * 1.00000000000001
+  claim is_true_sum(left.total, scale),
+    is_true_sum(right.total, scale),
+    is_true_sum(both.total, scale)
+  claim totals(left, right, both).fit(scale), magnitudes(left, right, both).fit(scale)
 }
 
 pub proof fn product_is_near(x: F16, y: F16) {
