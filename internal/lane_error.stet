@@ -101,6 +101,31 @@ pub proof fn join_is_accurate(left: Lane, right: Lane, x: Sums, y: Sums, both: S
   sum_is_accurate(left, right, x, y, both, steps, 2)
 }
 
+// A whole block's total is within 0.0046u of the magnitude, and its magnitude is within 0.0016%.
+pub spec fn is_block_near(lane: Lane, sums: Sums) -> Bool {
+  lane.total().abs() <= 1e23
+    and F64(lane.magnitude).abs() <= 1e23
+    and is_near(lane.total(), sums.total, 2.7e-10 * sums.magnitude)
+    and is_near(F64(lane.magnitude), sums.magnitude, 1.595e-5 * sums.magnitude)
+}
+
+pub proof fn accurate_is_near(lane: Lane, sums: Sums, steps: Int) {
+  require 0 <= steps <= 265, is_accurate(lane, sums, steps)
+
+  claim is_block_near(lane, sums)
+
+  unfold is_accurate(lane, sums, steps)
+  if sums.magnitude == 0.0 {
+    zero_is_accurate(lane, sums, steps)
+    prove lane.total() == 0.0 and sums.total == 0.0
+  } else {
+    off = drift(steps, sums.magnitude)
+    prove off <= 1.591e-5 * sums.magnitude
+    prove compensated(off) <= 2.66e-10 * sums.magnitude
+    rounding.add_lack(F64(lane.sum), F64(lane.compensation), sums.total, sums.magnitude)
+  }
+}
+
 proof fn fusing_changes_nothing(lane: Lane, x: F16, y: F16) {
   require givens.hold()
 

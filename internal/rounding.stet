@@ -156,3 +156,16 @@ pub proof fn error_adds_to_lack(sum: F64, error: F32, unrounded: F64, wanted: F6
     cases (wanted - unrounded) + F64(error) >= 0.0
   }
 }
+
+pub proof fn add_lack(got: F64, lack: F64, wanted: F64, scale: F64) {
+  require is_scale(scale), fits(wanted, scale), got.abs() <= 1e24, lack.abs() <= 1e24
+  require is_near(got, wanted, 1.6e-5 * scale), is_near(lack, wanted - got, 2.66e-10 * scale)
+
+  claim is_near(got + lack, wanted, 2.7e-10 * scale) by {
+    cases scale >= 1.0
+    cases got + lack >= 0.0
+    cases wanted - got >= 0.0
+  }
+
+  claim (got + lack).abs() <= 1e23
+}

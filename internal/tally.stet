@@ -6,6 +6,9 @@ import ./every_half
 import ./exact { Sums }
 import ./rounding { Terms, is_near, is_scale, is_true_sum }
 
+// No product is larger than this, in multiples of 2^-48.
+pub const product_limit: i128 = 1 << 82
+
 // The sum of some products, and the sum of their absolute values.
 pub spec data Tally { total: Int, magnitude: Int }
 
@@ -14,12 +17,18 @@ pub spec fn Tally.plus(self, other: Tally) -> Tally {
 }
 
 pub spec fn product(x: F16, y: F16) -> Tally {
+  claim result.magnitude == size_of(result.total) <= product_limit by {
+    prove size_of(exact.units(x)) <= 1 << 41 and size_of(exact.units(y)) <= 1 << 41
+  }
+
   total = exact.units(x) * exact.units(y)
   Tally { total, magnitude: size_of(total) }
 }
 
 // The sums of the first `count` products.
 pub spec fn of_first(a: [F16], b: [F16], count: Int) -> Tally {
+  claim -result.magnitude <= result.total <= result.magnitude <= max(count, 0) * product_limit
+
   if count <= 0 { return Tally { total: 0, magnitude: 0 } }
   before = of_first(a, b, count - 1)
   if count > min(a.size, b.size) {
@@ -131,7 +140,6 @@ pub proof fn parts_fit(left: Sums, right: Sums, both: Sums) {
 pub proof fn product_is_near(x: F16, y: F16) {
   require exact.is_finite(x), exact.is_finite(y)
 
-  claim product(x, y).is_valid() and product(x, y).magnitude < 1 << 80
   claim is_product(product(x, y).sums(), x.to_f32(), y.to_f32())
 
   every_half.value_of(x)
