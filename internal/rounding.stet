@@ -169,3 +169,22 @@ pub proof fn add_lack(got: F64, lack: F64, wanted: F64, scale: F64) {
 
   claim (got + lack).abs() <= 1e23
 }
+
+pub proof fn two_sum_error_is_slight(a: F64, b: F64, scale: F64) {
+  require is_scale(scale), fits(a, scale), fits(b, scale), fits(a + b, scale)
+
+  spec sum = a + b
+  spec part = sum - a
+  claim (b - part).abs() <= 3e-16 * scale by {
+    cases scale >= 1.0
+    cases sum >= 0.0
+    cases part >= 0.0
+  }
+
+  claim (a - (sum - part)).abs() <= 3e-16 * scale by {
+    cases scale >= 1.0
+    cases sum >= 0.0
+    cases part >= 0.0
+    cases sum - part >= 0.0
+  }
+}
