@@ -9,6 +9,12 @@ import ./internal/every_half
 import ./internal/kernel
 import ./internal/model
 import ./internal/not_finite
+import ./internal/block_error { are_finite }
+import ./internal/rounding { is_near }
+import ./internal/tally
+import ./internal/total_error { sharp_size_limit, size_limit }
+
+part proofs/estimates
 
 // The largest relative error of rounding a number to an F32, which is 2^-24.
 pub const unit_roundoff: F32 = 1.0 / 16_777_216.0
@@ -69,13 +75,21 @@ pub fn dot(a: [F16], b: [F16]) -> Estimate fails SizeMismatch | NotFinite {
   claim succeeds == (a.size == b.size and modeled_dot(a, b).value.is_finite())
   claim if succeeds { identical(result, modeled_dot(a, b)) }
   claim if succeeds and givens.hold() { a.all(exact.is_finite) and b.all(exact.is_finite) }
+  claim if is_covered(a.size) and are_finite(a, b) {
+    sums = true_sums(a, b)
+    succeeds
+      and is_bounded(result, sums.total, sums.magnitude)
+      and (a.size > sharp_size_limit or is_sharp(result, sums.total, sums.magnitude))
+  }
+
+  claim if is_covered(a.size) and fails NotFinite { index } { is_first_bad(index, a, b) }
   tested claim succeeds == (a.size == b.size and a.all(exact.is_finite) and b.all(exact.is_finite))
   tested claim if fails NotFinite { index } { is_first_bad(index, a, b) }
   tested claim if succeeds { is_dot_of(result, a, b) }
 
   if a.size != b.size { fail SizeMismatch { left: a.size, right: b.size } }
 
-  proof not_finite.spoils_total(a, b)
+  proof dot_is_right(a, b)
   estimate = dot_from(kernel.sum_products(a, b, a.size))
   if estimate.value.is_finite() { return estimate }
   fail NotFinite { index: min(count_leading_finite(a), count_leading_finite(b)) }
@@ -86,14 +100,23 @@ pub fn norm(xs: [F16]) -> Estimate fails NotFinite {
   claim never panics
   claim succeeds == modeled_norm(xs).value.is_finite()
   claim if succeeds { identical(result, modeled_norm(xs)) }
-  claim if succeeds { not (result.value < 0.0) }
+  claim if succeeds { result.value >= 0.0 }
   claim if succeeds and givens.hold() { xs.all(exact.is_finite) }
+  claim if is_covered(xs.size) and xs.all(exact.is_finite) {
+    length = true_sums(xs, xs).total.sqrt()
+    succeeds
+      and is_bounded(result, length, length)
+      and (xs.size > sharp_size_limit or is_sharp(result, length, length))
+      and (result.value == 0.0) == xs.all(exact.is_zero)
+  }
+
+  claim if is_covered(xs.size) and fails NotFinite { index } { is_first_bad(index, xs, xs) }
   tested claim succeeds == xs.all(exact.is_finite)
   tested claim if fails NotFinite { index } { is_first_bad(index, xs, xs) }
   tested claim if succeeds { is_norm_of(result, xs) }
   tested claim if succeeds { (result.value == 0.0) == xs.all(exact.is_zero) }
 
-  proof not_finite.spoils_total(xs, xs)
+  proof norm_is_right(xs)
   estimate = norm_from(kernel.sum_squares(xs, xs.size))
   if estimate.value.is_finite() { return estimate }
   fail NotFinite { index: count_leading_finite(xs) }
@@ -262,16 +285,27 @@ spec fn is_norm_of(estimate: Estimate, xs: [F16]) -> Bool {
   is_estimate_of(estimate, length, length)
 }
 
-// Says that the bound holds, and that it's 2^-23 of the scale, to within 0.003%. The error may only
-// be the last rounding, and a hundredth of a unit roundoff for all the rest.
 spec fn is_estimate_of(estimate: Estimate, answer: F64, scale: F64) -> Bool {
-  error = (F64(estimate.value) - answer).abs()
+  is_bounded(estimate, answer, scale) and is_sharp(estimate, answer, scale)
+}
+
+// Says that the bound holds, and that it's 2^-23 of the scale, to within 0.003%. A tenth of it is
+// kept spare, since `answer` has itself been rounded to an F64.
+spec fn is_bounded(estimate: Estimate, answer: F64, scale: F64) -> Bool {
   bound = F64(estimate.bound)
   stated = scale / 8_388_608.0
-  error <= bound
-    and error <= (answer.abs() + scale / 100.0) / 16_777_216.0
-    and (bound - stated).abs() <= stated * 0.00003
+  (F64(estimate.value) - answer).abs() <= 0.9 * bound and (bound - stated).abs() <= stated * 0.00003
 }
+
+// Says that the error is only the last rounding, and a hundredth of a unit roundoff for the rest.
+spec fn is_sharp(estimate: Estimate, answer: F64, scale: F64) -> Bool {
+  (F64(estimate.value) - answer).abs() <= (answer.abs() + scale / 100.0) / 16_777_216.0
+}
+
+// What the proofs about accuracy need. The tested claims say the same without it.
+spec fn is_covered(size: Int) -> Bool { givens.hold() and size <= size_limit }
+
+spec fn true_sums(a: [F16], b: [F16]) -> exact.Sums { tally.of_first(a, b, a.size).sums() }
 
 spec fn modeled_dot(a: [F16], b: [F16]) -> Estimate {
   totals = model.totals(a, b)

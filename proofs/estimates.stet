@@ -1,0 +1,131 @@
+// Proves that the estimates made from the kernel's sums keep the package's rules.
+
+part of half_dot
+
+proof fn dot_is_right(a: [F16], b: [F16]) {
+  require a.size == b.size
+
+  spec estimate = modeled_dot(a, b)
+  spec sums = true_sums(a, b)
+  claim if givens.hold() and estimate.value.is_finite() { are_finite(a, b) }
+  claim if is_covered(a.size) and are_finite(a, b) {
+    estimate.value.is_finite()
+      and is_bounded(estimate, sums.total, sums.magnitude)
+      and (a.size > sharp_size_limit or is_sharp(estimate, sums.total, sums.magnitude))
+  }
+
+  totals = model.totals(a, b)
+  not_finite.spoils_total(a, b)
+  if is_covered(a.size) and are_finite(a, b) {
+    total_error.totals_are_near(a, b)
+    dot_is_rounded(kernel.Sums { total: totals.total(), magnitude: totals.magnitude }, sums)
+  }
+}
+
+proof fn dot_is_rounded(found: kernel.Sums, sums: exact.Sums) {
+  spec scale = sums.magnitude
+
+  require tally.is_in_range(sums), found.total.abs() <= 1e23, found.magnitude.abs() <= 1e23
+  require is_near(found.total, sums.total, 4e-8 * scale),
+    is_near(found.magnitude, scale, 1.61e-5 * scale)
+
+  claim dot_from(found).value.is_finite()
+  claim is_bounded(dot_from(found), sums.total, scale)
+  claim if is_near(found.total, sums.total, 5.8e-10 * scale) {
+    is_sharp(dot_from(found), sums.total, scale)
+  }
+
+  if scale == 0.0 {
+    prove found.total == 0.0 and found.magnitude == 0.0 and sums.total == 0.0
+  } else {
+    value_is_near(found.total, sums.total, scale)
+    bound_is_near(found.magnitude, scale)
+  }
+}
+
+proof fn value_is_near(found: F64, total: F64, scale: F64) {
+  require rounding.is_scale(scale), rounding.is_true_sum(total, scale)
+  require found.abs() <= 1e23, is_near(found, total, 4e-8 * scale)
+
+  spec error = (F64(F32(found)) - total).abs()
+  claim error <= 1e-7 * scale by { cases found >= 0.0 }
+  claim if is_near(found, total, 5.8e-10 * scale) {
+    error <= (total.abs() + scale / 100.0) / 16_777_216.0
+  } by {
+    cases found >= 0.0
+    cases total >= 0.0
+  }
+}
+
+proof fn bound_is_near(found: F64, scale: F64) {
+  require rounding.is_scale(scale), found.abs() <= 1e23, is_near(found, scale, 1.61e-5 * scale)
+
+  spec bound = F64(bound_for(F32(found)))
+  spec stated = scale / 8_388_608.0
+  claim (bound - stated).abs() <= stated * 0.00003, 1e-7 * scale <= 0.9 * bound
+
+  prove 2e-15 <= found <= 2e22
+}
+
+proof fn norm_is_right(xs: [F16]) {
+  spec estimate = modeled_norm(xs)
+  spec length = true_sums(xs, xs).total.sqrt()
+  claim if givens.hold() and estimate.value.is_finite() { xs.all(exact.is_finite) }
+  claim if is_covered(xs.size) and xs.all(exact.is_finite) {
+    estimate.value.is_finite()
+      and is_bounded(estimate, length, length)
+      and (xs.size > sharp_size_limit or is_sharp(estimate, length, length))
+      and (estimate.value == 0.0) == xs.all(exact.is_zero)
+  }
+
+  not_finite.spoils_total(xs, xs)
+  if is_covered(xs.size) and xs.all(exact.is_finite) {
+    total_error.totals_are_near(xs, xs)
+    squares_are_positive(xs, xs.size)
+    tally.sums_are_in_range(tally.of_first(xs, xs, xs.size))
+    norm_is_rounded(model.totals(xs, xs).total(), true_sums(xs, xs).total)
+  }
+}
+
+proof fn squares_are_positive(xs: [F16], count: Int) {
+  require 0 <= count <= xs.size
+
+  spec squares = tally.of_first(xs, xs, count)
+  claim squares.total == squares.magnitude
+  claim (squares.total == 0) == every i in 0..count { exact.is_zero(xs[i]) }
+
+  if count > 0 {
+    squares_are_positive(xs, count - 1)
+    every_half.value_of(xs[count - 1])
+  }
+}
+
+proof fn norm_is_rounded(found: F64, squares: F64) {
+  require squares == 0.0 or rounding.is_scale(squares)
+  require found.abs() <= 1e23, is_near(found, squares, 4e-8 * squares)
+
+  spec length = squares.sqrt()
+  claim norm_from(found).value.is_finite(), (norm_from(found).value == 0.0) == (squares == 0.0)
+  claim is_bounded(norm_from(found), length, length)
+  claim if is_near(found, squares, 5.8e-10 * squares) { is_sharp(norm_from(found), length, length) }
+
+  if squares == 0.0 {
+    prove found == 0.0
+    prove found.sqrt() == 0.0 and length == 0.0
+  } else {
+    roots_are_near(found, squares)
+  }
+}
+
+proof fn roots_are_near(found: F64, squares: F64) {
+  require rounding.is_scale(squares), found.abs() <= 1e23, is_near(found, squares, 4e-8 * squares)
+
+  spec length = squares.sqrt()
+  claim 5e-8 <= length <= 2e11, 5e-8 <= found.sqrt() <= 2e11
+  claim is_near(found.sqrt(), length, 4e-8 * length)
+  claim if is_near(found, squares, 5.8e-10 * squares) {
+    is_near(found.sqrt(), length, 5.8e-10 * length)
+  }
+
+  prove 2.9e-15 <= found <= 2e22
+}
