@@ -159,9 +159,18 @@ pub fn Matrix.dots(self, query: [F16]) -> List<Estimate>
     every i in 0..@rows { identical(result[i], dot(@row(i), query)) }
   }
 
+  claim if fails NotFinite { index } { is_first_bad(index, query, query) }
+  claim if is_covered(@columns) {
+    succeeds
+      == (query.size == @columns and query.all(exact.is_finite) and @entries.all(exact.is_finite))
+  }
+
+  claim if is_covered(@columns) and fails RowNotFinite { row, column } {
+    query.all(exact.is_finite) and @is_first_bad(row, column)
+  }
+
   tested claim succeeds
     == (query.size == @columns and query.all(exact.is_finite) and @entries.all(exact.is_finite))
-  tested claim if fails NotFinite { index } { is_first_bad(index, query, query) }
   tested claim if fails RowNotFinite { row, column } {
     query.all(exact.is_finite) and @is_first_bad(row, column)
   }
@@ -176,6 +185,7 @@ pub fn Matrix.dots(self, query: [F16]) -> List<Estimate>
   if index < query.size { fail NotFinite { index } }
 
   estimates = @map_rows(rest => dot_from(kernel.sum_products(rest, query, @columns)))
+  proof bad_dots_show(self, query, estimates)
   @refuse_bad_rows(estimates)
   estimates
 }
@@ -189,6 +199,15 @@ pub fn Matrix.norms(self) -> List<Estimate> fails RowNotFinite {
     every i in 0..@rows { identical(result[i], norm(@row(i))) }
   }
 
+  claim if succeeds {
+    every estimate in result { estimate.value >= 0.0 }
+  }
+
+  claim if is_covered(@columns) { succeeds == @entries.all(exact.is_finite) }
+  claim if is_covered(@columns) and fails RowNotFinite { row, column } {
+    @is_first_bad(row, column)
+  }
+
   tested claim succeeds == @entries.all(exact.is_finite)
   tested claim if fails RowNotFinite { row, column } { @is_first_bad(row, column) }
   tested claim if succeeds {
@@ -196,6 +215,7 @@ pub fn Matrix.norms(self) -> List<Estimate> fails RowNotFinite {
   }
 
   estimates = @map_rows(rest => norm_from(kernel.sum_squares(rest, @columns)))
+  proof bad_norms_show(self, estimates)
   @refuse_bad_rows(estimates)
   estimates
 }
@@ -237,7 +257,15 @@ fn Matrix.refuse_bad_rows(self, estimates: [Estimate]) fails RowNotFinite {
   require estimates.size == @rows
 
   claim succeeds == every estimate in estimates { estimate.value.is_finite() }
+  claim if shows_bad_rows(self, estimates) { succeeds == @entries.all(exact.is_finite) }
+  claim if shows_bad_rows(self, estimates) and fails RowNotFinite { row, column } {
+    @is_first_bad(row, column)
+  }
 
+  proof first_rows_are_finite(
+    self,
+    estimates.find_where(estimate => not estimate.value.is_finite()) else @rows,
+  )
   row = estimates.find_where(estimate => not estimate.value.is_finite()) else return
   fail RowNotFinite { row, column: count_leading_finite(@row(row)) }
 }

@@ -129,3 +129,56 @@ proof fn roots_are_near(found: F64, squares: F64) {
 
   prove 2.9e-15 <= found <= 2e22
 }
+
+// Says that the estimates that aren't finite are just those of the rows that aren't.
+spec fn shows_bad_rows(matrix: Matrix, estimates: [Estimate]) -> Bool {
+  estimates.size == matrix.rows and every i in 0..matrix.rows {
+    estimates[i].value.is_finite() == matrix.row(i).all(exact.is_finite)
+  }
+}
+
+proof fn bad_dots_show(matrix: Matrix, query: [F16], estimates: [Estimate]) {
+  require query.size == matrix.columns, query.all(exact.is_finite), estimates.size == matrix.rows
+  require every i in 0..matrix.rows { identical(estimates[i], modeled_dot(matrix.row(i), query)) }
+
+  claim if is_covered(matrix.columns) { shows_bad_rows(matrix, estimates) }
+
+  if is_covered(matrix.columns) {
+    prove every i in 0..matrix.rows {
+      estimates[i].value.is_finite() == matrix.row(i).all(exact.is_finite)
+    } by {
+      dot_is_right(matrix.row(i), query)
+    }
+  }
+}
+
+proof fn bad_norms_show(matrix: Matrix, estimates: [Estimate]) {
+  require estimates.size == matrix.rows
+  require every i in 0..matrix.rows { identical(estimates[i], modeled_norm(matrix.row(i))) }
+
+  claim if is_covered(matrix.columns) { shows_bad_rows(matrix, estimates) }
+
+  if is_covered(matrix.columns) {
+    prove every i in 0..matrix.rows {
+      estimates[i].value.is_finite() == matrix.row(i).all(exact.is_finite)
+    } by {
+      norm_is_right(matrix.row(i))
+    }
+  }
+}
+
+proof fn first_rows_are_finite(matrix: Matrix, count: Int) {
+  require 0 <= count <= matrix.rows
+
+  claim count * matrix.columns <= matrix.entries.size
+  claim (every i in 0..count { matrix.row(i).all(exact.is_finite) })
+    == every at in 0..count * matrix.columns { exact.is_finite(matrix.entries[at]) }
+
+  if count > 0 {
+    first_rows_are_finite(matrix, count - 1)
+    start = (count - 1) * matrix.columns
+    prove every at in start..start + matrix.columns {
+      matrix.entries[at] == matrix.row(count - 1)[at - start]
+    }
+  }
+}
