@@ -19,6 +19,16 @@ test "a dot product of nothing, or of zeros, is exactly +0" {
   expect found.value.bits() == 0 and found.bound.bits() == 0
 }
 
+test "products that cancel give +0, in either order and in a matrix" {
+  // The two meet in the first round of joining the lanes, in one lane, and in separate blocks.
+  (step, sign) = (each(8, 16, 4096), each(F32(1), -1.0))
+  var xs = List.filled(step + 1, F16.from_f32(-0.0))
+  (xs[0], xs[step]) = (F16.from_f32(sign), F16.from_f32(-sign))
+  ones = List.filled(xs.size, F16.from_f32(1.0))
+  expect dot(xs, ones).value.bits() == 0
+  expect Matrix.new(xs, xs.size).dots(ones)[0].value.bits() == 0
+}
+
 test "a dot product's bound holds" (seed: u64, left: Kind, right: Kind, size: u16) {
   var rng = random.new(seed)
   a = samples.vector(edit rng, left, size % 10_000)
@@ -141,9 +151,10 @@ test "a norm far beyond the largest half float doesn't overflow" {
 test "appending a zero doesn't change a norm" {
   var rng = random.new(3)
   kind = each(Kind.all)
+  zero = halves([each(0.0, -0.0)])
   for size in List.filled_by(66, i => i) + [4095, 4096, 4097] {
     xs = samples.vector(edit rng, kind, size)
-    expect norm(xs + halves([0.0])) == norm(xs)
+    expect norm(xs + zero) == norm(xs)
   }
 }
 

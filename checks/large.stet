@@ -18,6 +18,7 @@ fn main() {
     check_long_vectors(edit rng, kind, 1_000_001)
   }
 
+  check_products_are_exact()
   check_first_bad_row_is_reported()
 }
 
@@ -53,6 +54,20 @@ fn check_equal_entries(entry: F16, size: Size) {
   xs = List.filled(size, entry)
   check_dot(half_dot.dot(xs, xs), xs, xs)
   check_norm(half_dot.norm(xs), xs)
+}
+
+// Multiplies every finite half float by each of the 1,024 fractions, at exponents that take turns.
+fn check_products_are_exact() {
+  finite = List.filled_by(1 << 16, bits => F16.from_bits(u16(bits))).filter(exact.is_finite)
+  matrix = Matrix.new(finite, 1)
+  for fraction in 0..1024 {
+    y = F16.from_bits(u16((fraction % 31) * 1024 + fraction))
+    for i, found in matrix.dots([y]) {
+      if F64(found.value) != F64(finite[i].to_f32()) * F64(y.to_f32()) {
+        panic("got {found} for {finite[i]} × {y}")
+      }
+    }
+  }
 }
 
 // Every row from the middle on is bad, so the threads race to report one.

@@ -5,6 +5,7 @@ import half { F16 }
 import half_dot
 import parallel
 import ../internal/exact
+import ../internal/givens
 
 fn main() {
   finite = List.filled_by(1 << 16, bits => F16.from_bits(u16(bits))).filter(exact.is_finite)
@@ -16,6 +17,9 @@ fn main() {
       if F64(found.value) != F64(x.to_f32()) * F64(y.to_f32()) {
         panic("got {found} for {x} × {y}")
       }
+
+      // Any rounding of the product would show in what's left when it's subtracted.
+      if not givens.is_product_exact(x, y, -found.value) { panic("{x} × {y} was rounded") }
     }
   })
 
