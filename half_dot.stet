@@ -4,15 +4,15 @@ pub module
 
 import half { F16 }
 import ./internal/exact
-import ./internal/givens
-import ./internal/every_half
 import ./internal/kernel
-import ./internal/model
-import ./internal/not_finite
-import ./internal/block_error { are_finite }
-import ./internal/rounding { is_near }
-import ./internal/tally
-import ./internal/total_error { sharp_size_limit, size_limit }
+import ./proofs/block_error { are_finite }
+import ./proofs/every_half
+import ./proofs/givens
+import ./proofs/model
+import ./proofs/not_finite
+import ./proofs/rounding { is_near }
+import ./proofs/tally
+import ./proofs/total_error { sharp_size_limit, size_limit }
 
 part proofs/estimates
 
@@ -335,6 +335,7 @@ spec fn is_covered(size: Int) -> Bool { givens.hold() and size <= size_limit }
 
 spec fn true_sums(a: [F16], b: [F16]) -> exact.Sums { tally.of_first(a, b, a.size).sums() }
 
+// These let a proof compare two calls, and reason about one without the kernel's code.
 spec fn modeled_dot(a: [F16], b: [F16]) -> Estimate {
   totals = model.totals(a, b)
   dot_from(kernel.Sums { total: totals.total(), magnitude: totals.magnitude })

@@ -2,7 +2,7 @@
 
 import half { F16 }
 import ./half_dot { dot, norm }
-import ./internal/model
+import ./proofs/model
 
 spec fn with_zero(xs: [F16]) -> [F16] { xs + [F16.from_bits(0)] }
 

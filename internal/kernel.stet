@@ -11,9 +11,13 @@
 // - Blocks are added in the same way in F64. Even for 2^48 entries, that loses about u M / 1000.
 // So the total is within u M / 100 of the exact one. M itself is a plain sum of terms that aren't
 // negative, and is off by at most about 260 u + 2^-17 of itself, which is under 0.003%.
+//
+// That argument is proved of proofs/model.stet, within the limits that README.md gives. The claims
+// here tie this code to the model bit for bit, so a change to the arithmetic has to be made in
+// both.
 
 import half { F16, F16Pair }
-import ./model { Lane }
+import ../proofs/model { Lane }
 
 // Entry i always goes to lane i % 16, so the result is the same on every processor, and appending
 // zeros can't change it.

@@ -1,4 +1,5 @@
-// Proves that the estimates made from the kernel's sums keep the package's rules.
+// Proves that the estimates made from the kernel's sums keep the package's rules, for a vector and
+// for the rows of a matrix.
 
 part of half_dot
 

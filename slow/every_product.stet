@@ -5,7 +5,7 @@ import half { F16 }
 import half_dot
 import parallel
 import ../internal/exact
-import ../internal/givens
+import ../proofs/givens
 
 fn main() {
   finite = List.filled_by(1 << 16, bits => F16.from_bits(u16(bits))).filter(exact.is_finite)

@@ -2,7 +2,7 @@
 // tries all 65,536.
 
 import half { F16 }
-import ./exact
+import ../internal/exact
 
 pub proof fn value_of(x: F16) {
   claim x.to_f32().is_finite() == exact.is_finite(x)

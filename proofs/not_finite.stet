@@ -1,9 +1,9 @@
 // Proves that an infinity or a NaN anywhere in a vector shows in the total.
 
 import half { F16 }
-import ./exact
-import ./givens
+import ../internal/exact
 import ./every_half
+import ./givens
 import ./model
 
 spec fn is_bad(a: [F16], b: [F16], at: Int) -> Bool {

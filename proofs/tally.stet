@@ -2,8 +2,8 @@
 // limit on their size, so nothing rounds until a claim compares one with a float.
 
 import half { F16 }
+import ../internal/exact { Sums }
 import ./every_half
-import ./exact { Sums }
 import ./rounding { Terms, is_near, is_scale, is_true_sum }
 
 // No product is larger than this, in multiples of 2^-48.

@@ -1,7 +1,7 @@
 // Proves how near a block's sums are to the true ones.
 
 import half { F16 }
-import ./exact { Sums }
+import ../internal/exact { Sums }
 import ./givens
 import ./lane_error { is_accurate }
 import ./model

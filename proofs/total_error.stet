@@ -1,8 +1,8 @@
 // Proves how near a whole vector's sums are to the true ones.
 
 import half { F16 }
+import ../internal/exact { Sums }
 import ./block_error { are_finite }
-import ./exact { Sums }
 import ./givens
 import ./lane_error
 import ./model { Lane, Totals }

@@ -1,7 +1,7 @@
 // Proves how far each addition can take a lane from the true sums of its products.
 
 import half { F16 }
-import ./exact { Sums }
+import ../internal/exact { Sums }
 import ./givens
 import ./model { Lane }
 import ./rounding { Terms, is_near, is_scale, is_small }
