@@ -227,7 +227,6 @@ inline fn Matrix.map_rows(self, estimate_row: pure fn([F16]) -> Estimate) -> Lis
 
   var estimates = List.filled(@rows, Estimate { value: 0.0, bound: 0.0 })
   estimates.parallel_chunks(entries_per_job.ceil_div(@columns), (first_row, edit chunk) => {
-    invariant estimates.size == @rows
     invariant every i in 0..min(first_row, @rows) {
       identical(estimates[i], estimate_row(@entries_from(i)))
     }

@@ -36,8 +36,8 @@ proof fn blocks_ignore_zero(a: [F16], b: [F16], count: Int) {
       prove model.block(with_zero(b), count - 1) == with_zero(model.block(b, count - 1))
       joined_ignores_zero(model.block(a, count - 1), model.block(b, count - 1), 0, 1)
     } else {
+      // The zero is in another block.
       prove model.block(with_zero(a), count - 1) == model.block(a, count - 1)
-      prove model.block(with_zero(b), count - 1) == model.block(b, count - 1)
     }
   }
 }

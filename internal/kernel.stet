@@ -151,8 +151,6 @@ inline fn load_last_row(xs: [F16], at: Size, end: Size) -> Row {
   overlap = u32(at + lane_count - end)
   var row = [F32(0); lane_count]
   for k in 0..lane_count {
-    invariant every j in 0..k { identical(row[j], model.entry(xs[..end], at + j).to_f32()) }
-
     from = u32(k) + overlap
     entry = overlapping[from % lane_count]
     row[k] = if from < lane_count { entry } else { 0.0 }

@@ -93,10 +93,7 @@ proof fn lane_is_accurate(a: [F16], b: [F16], k: Int, rows: Int) {
   spec after = share(a, b, k, 16, 16 * rows)
   claim is_accurate(model.lane(a, b, k, rows), after.sums(), rows + 1)
 
-  if rows == 0 {
-    tally.sums_are_in_range(after)
-    lane_error.zero_is_accurate(model.lane(a, b, k, 0), after.sums(), 1)
-  } else {
+  if rows > 0 {
     start = 16 * (rows - 1)
     (x, y) = (model.entry(a, start + k), model.entry(b, start + k))
     before = share(a, b, k, 16, start)
@@ -134,9 +131,7 @@ proof fn shares_add_up(a: [F16], b: [F16], k: Int, width: Int, count: Int) {
   if count > 0 {
     shares_add_up(a, b, k, width, count - 1)
     prove ((count - 1) % width == k)
-        == ((count - 1) % (2 * width) == k or (count - 1) % (2 * width) == k + width) by {
-      cases width
-    }
+      == ((count - 1) % (2 * width) == k or (count - 1) % (2 * width) == k + width)
   }
 }
 

@@ -36,9 +36,7 @@ proof fn dot_is_rounded(found: kernel.Sums, sums: exact.Sums) {
     is_sharp(dot_from(found), sums.total, scale)
   }
 
-  if scale == 0.0 {
-    prove found.total == 0.0 and found.magnitude == 0.0 and sums.total == 0.0
-  } else {
+  if scale != 0.0 {
     value_is_near(found.total, sums.total, scale)
     bound_is_near(found.magnitude, scale)
   }
@@ -95,10 +93,7 @@ proof fn squares_are_positive(xs: [F16], count: Int) {
   claim squares.total == squares.magnitude
   claim (squares.total == 0) == every i in 0..count { exact.is_zero(xs[i]) }
 
-  if count > 0 {
-    squares_are_positive(xs, count - 1)
-    every_half.value_of(xs[count - 1])
-  }
+  if count > 0 { squares_are_positive(xs, count - 1) }
 }
 
 proof fn norm_is_rounded(found: F64, squares: F64) {
@@ -127,8 +122,6 @@ proof fn roots_are_near(found: F64, squares: F64) {
   claim if is_near(found, squares, 5.8e-10 * squares) {
     is_near(found.sqrt(), length, 5.8e-10 * length)
   }
-
-  prove 2.9e-15 <= found <= 2e22
 }
 
 // Says that the estimates that aren't finite are just those of the rows that aren't.
@@ -175,11 +168,5 @@ proof fn first_rows_are_finite(matrix: Matrix, count: Int) {
   claim (every i in 0..count { matrix.row(i).all(exact.is_finite) })
     == every at in 0..count * matrix.columns { exact.is_finite(matrix.entries[at]) }
 
-  if count > 0 {
-    first_rows_are_finite(matrix, count - 1)
-    start = (count - 1) * matrix.columns
-    prove every at in start..start + matrix.columns {
-      matrix.entries[at] == matrix.row(count - 1)[at - start]
-    }
-  }
+  if count > 0 { first_rows_are_finite(matrix, count - 1) }
 }

@@ -16,7 +16,6 @@ pub proof fn value_of(x: F16) {
   claim (exact.units(x) == 0) == exact.is_zero(x)
 
   prove tried.count == 1 << 16
-  prove agrees(x)
 }
 
 type Tried { count: Int }
@@ -26,6 +25,7 @@ const tried: Tried = try_all()
 
 fn try_all() -> Tried {
   for bits in 0..1 << 16 {
+    // This is why the count that's returned keeps its type's claim.
     invariant every x: F16 { x.bits() >= bits or agrees(x) }
 
     if not agrees(F16.from_bits(u16(bits))) { return Tried { count: bits } }

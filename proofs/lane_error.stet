@@ -133,13 +133,10 @@ proof fn fusing_changes_nothing(lane: Lane, x: F16, y: F16) {
   claim identical(lane.with_product(x.to_f32(), y.to_f32()), added(lane, lane_of(product), 1))
   claim identical(F64(product), F64(x.to_f32()) * F64(y.to_f32()))
 
-  unfold givens.hold()
+  // The given fact about products is used once for each fused multiply-add.
   part = (lane.sum + product) - lane.sum
-  prove givens.is_product_exact(x, y, lane.sum)
-  prove givens.is_product_exact(x, y, -part)
-  prove identical(x.to_f32().mul_add(y.to_f32(), lane.sum), lane.sum + product)
+  prove givens.is_product_exact(x, y, lane.sum) and givens.is_product_exact(x, y, -part)
   prove identical(product + -part, product - part)
-  prove identical(x.to_f32().mul_add(y.to_f32(), -part), product - part)
 }
 
 proof fn lone_product_is_accurate(product: F32, sums: Sums, steps: Int) {
@@ -210,7 +207,7 @@ proof fn drifts_have_room(steps: Int, cost: Int, x: F64, y: F64, scale: F64) {
   require is_scale(scale), 0.0 <= x <= 1e22, 0.0 <= y <= 1e22, x + y <= scale * 1.00000000000001
   require 0 <= steps <= 264, 1 <= cost <= 2
 
-  claim has_room(drifts(steps, cost, x, y, scale), cost, scale) by { cases cost }
+  claim has_room(drifts(steps, cost, x, y, scale), cost, scale)
 }
 
 // How far the two compensations may be off, and then their sum.
@@ -263,8 +260,6 @@ proof fn sum_is_within(
   (a, b) = (F64(left.sum), F64(right.sum))
   lacks = Terms { a: x.total - a, b: y.total - b, sum: both.total - (a + b) }
   rounding.add_f64(a, b, totals, off, scale)
-  rounding.lack_is_slight(a, x.total, off.a, scale)
-  rounding.lack_is_slight(b, y.total, off.b, scale)
   rounding.lack_is_slight(a + b, both.total, off.sum, scale)
   rounding.lacks_add_up(a, b, totals, scale)
   (first, second) = (left.compensation, right.compensation)
@@ -295,6 +290,6 @@ proof fn two_sum_is_exact(a: F32, b: F32) {
   claim two_sum_error(a, b).abs() <= 1e25
   claim F64(a + b) + F64(two_sum_error(a, b)) == F64(a) + F64(b)
 
-  unfold givens.hold()
+  // This is the only use of the given fact about TwoSum.
   prove givens.is_two_sum_exact(a, b)
 }

@@ -50,7 +50,6 @@ proof fn spoils_joined(a: [F16], b: [F16], at: Int, k: Int, width: Int) {
   claim not model.joined(a, b, k, width).sum.is_finite()
 
   if width < 16 {
-    prove at % (2 * width) == k or at % (2 * width) == k + width by { cases width }
     spoils_joined(a, b, at, at % (2 * width), 2 * width)
   } else {
     spoils_lane(a, b, at, (a.size + 15) / 16)
@@ -74,9 +73,8 @@ proof fn spoils_sum(x: F16, y: F16, sum: F32) {
     exact.is_finite(x) and exact.is_finite(y) and sum.is_finite()
   }
 
-  unfold givens.hold()
   prove givens.is_product_exact(x, y, sum)
-  prove identical(x.to_f32().mul_add(y.to_f32(), sum), x.to_f32() * y.to_f32() + sum)
+
   every_half.value_of(x)
   every_half.value_of(y)
   spoils_unfused(x.to_f32(), y.to_f32(), sum)

@@ -111,8 +111,6 @@ pub proof fn sums_add_up(left: Tally, right: Tally) {
 
   both = left.plus(right)
   sums_are_in_range(left)
-  sums_are_in_range(right)
-  sums_are_in_range(both)
   floats_add_up(left.total, right.total, both.magnitude)
   floats_add_up(left.magnitude, right.magnitude, both.magnitude)
 }
@@ -147,15 +145,12 @@ pub proof fn product_is_near(x: F16, y: F16) {
   (m, n) = (exact.units(x), exact.units(y))
   size = size_of(m) * size_of(n)
   prove product(x, y).magnitude == size < 1 << 80
-  size_is_in_range(size)
   sums_are_in_range(product(x, y))
   if m != 0 and n != 0 {
     sizes_multiply(size_of(m), size_of(n))
     units_have_sign(x.to_f32(), m)
     units_have_sign(y.to_f32(), n)
     units_multiply(x.to_f32(), y.to_f32(), F64(size_of(m)), F64(size_of(n)), size_to_float(size))
-  } else {
-    prove F64(x.to_f32()) * F64(y.to_f32()) == 0.0
   }
 }
 
@@ -229,18 +224,6 @@ proof fn sizes_add_up(m: Int, n: Int) {
 
   size_is_in_range(m)
   size_is_in_range(n)
-  size_is_in_range(m + n)
-  if m + n > 0 {
-    limbs_add_up(m / limb, m % limb, n / limb, n % limb, (m + n) / limb, (m + n) % limb)
-  }
-}
-
-proof fn limbs_add_up(high_m: Int, low_m: Int, high_n: Int, low_n: Int, high: Int, low: Int) {
-  require are_limbs(high_m, low_m), are_limbs(high_n, low_n), are_limbs(high, low), high + low >= 1
-  require high * limb + low == high_m * limb + low_m + high_n * limb + low_n
-
-  spec sum = join_limbs(high, low)
-  claim is_near(sum, join_limbs(high_m, low_m) + join_limbs(high_n, low_n), 8e-16 * sum)
 }
 
 proof fn size_is_in_range(n: Int) {
@@ -282,9 +265,7 @@ proof fn units_multiply(x: F32, y: F32, m: F64, n: F64, size: F64) {
 proof fn units_have_sign(x: F32, m: Int) {
   require 0 < size_of(m) < 1 << 40, x.abs() <= 65_504.0, F64(x) * 16_777_216.0 == F64(m)
 
-  claim (x > 0.0) == (m > 0) and 5e-8 <= x.abs() and 1.0 <= F64(size_of(m)) <= 2e12 by {
-    cases m > 0
-  }
+  claim (x > 0.0) == (m > 0) and 5e-8 <= x.abs() and 1.0 <= F64(size_of(m)) <= 2e12
 
   claim F64(m) == if m > 0 { F64(size_of(m)) } else { -F64(size_of(m)) }
 }

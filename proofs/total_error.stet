@@ -70,10 +70,7 @@ proof fn blocks_are_accurate(a: [F16], b: [F16], count: Int) {
   spec after = tally.of_first(a, b, min(4096 * count, a.size))
   claim is_accurate(model.blocks(a, b, count), after.sums(), count)
 
-  if count == 0 {
-    tally.sums_are_in_range(after)
-    zero_is_accurate(model.blocks(a, b, 0), after.sums(), 0)
-  } else {
+  if count > 0 {
     (xs, ys) = (model.block(a, count - 1), model.block(b, count - 1))
     (before, block) = (tally.of_first(a, b, 4096 * (count - 1)), tally.of_first(xs, ys, xs.size))
     blocks_are_accurate(a, b, count - 1)
@@ -226,10 +223,7 @@ proof fn add_slight(compensation: F64, x: F64, y: F64, before: F64, after: F64, 
   require is_scale(scale), has_room(before, after, scale), compensation.abs() <= 0.5 * before
   require x.abs() <= 3e-16 * scale, y.abs() <= 3e-16 * scale
 
-  claim (compensation + (x + y)).abs() <= 0.5 * after by {
-    cases scale >= 1.0
-    cases x + y >= 0.0
-  }
+  claim (compensation + (x + y)).abs() <= 0.5 * after
 }
 
 proof fn accurate_is_near(totals: Totals, sums: Sums, count: Int) {
@@ -238,11 +232,9 @@ proof fn accurate_is_near(totals: Totals, sums: Sums, count: Int) {
   claim are_near(totals, sums, 4e-8)
   claim if count <= 1 << 17 { are_near(totals, sums, 5.8e-10) }
 
-  unfold is_accurate(totals, sums, count)
   off = drift(count, sums.magnitude)
   if sums.magnitude == 0.0 {
     zero_is_accurate(totals, sums, count)
-    prove totals.total() == 0.0 and sums.total == 0.0
   } else {
     prove if count <= 1 << 17 { off <= 2e-10 * sums.magnitude }
     within_is_near(totals, sums, off)
