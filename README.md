@@ -46,20 +46,42 @@ error is at most 1.01u times the same quantity, which leaves ample room for that
 the top of internal/kernel.stet.
 
 ## What's proved, and what's tested
-Proved:
+**Proved for every input:**
 - No input makes `dot`, `norm`, `Matrix.new`, `dots` or `norms` panic.
 - `dot` and `dots` fail with `SizeMismatch` exactly when the lengths differ.
-- `Matrix.new` accepts exactly the shapes that make whole rows of 1 to 2⁵⁶ columns.
-- When `dots` or `norms` succeeds, it returns as many results as there are rows.
-- `norm` never returns a negative value. That it's never a NaN is only tested.
+- `Matrix.new` accepts exactly the shapes that make whole rows of 1 to 2⁵⁶ columns, and `row` returns
+  just that row's entries.
+- `dots` and `norms` return one result for each row, with the same bits as that row gives alone.
+- Appending +0 to vectors of odd length changes neither the result's bits nor whether there is one.
+- A norm is never negative. No value that's returned is an infinity or a NaN, since that's checked
+  on every call.
 
-Only tested:
-- The bound holds, and has the stated size. It's compared with exact integer arithmetic, and
-  test/large.sh does that for the optimized code, on 2 million rows and on 100 million entries.
-- Each product is exact. slow/every_product.stet tries all four billion.
-- Appending a zero changes nothing, and a row gives the same result as it does alone.
-- A norm is zero only for a vector of zeros.
-- Infinities and NaNs are refused, and all other entries are accepted.
+**Proved, given two facts about floating point** that the prover can't derive. One is that an `F32`
+holds the product of any two half floats, so that fusing it with an addition changes nothing. The
+other is Knuth's theorem that TwoSum finds the exact error of an addition. Both are in
+proofs/givens.stet, and neither is about this package's code.
+- An infinity or a NaN is always refused.
+- For vectors or rows of up to 2³⁶ entries (128 GiB):
+  - Finite entries are always accepted, and a refusal names the first one that isn't finite.
+  - The exact answer is within the bound, and the bound is within 0.003% of its formula.
+  - A norm is zero exactly when all the entries are.
+- For up to 2²⁹ entries (1 GiB), the real error is at most 1.01u.
+
+The exact answer in those claims is a sum of whole numbers (proofs/tally.stet). The kernel is proved
+to give the same bits as a scalar model (proofs/model.stet), and the error is then followed through
+the model, one addition at a time.
+
+**Only tested:**
+- The two given facts. Each product is exact: test/large.sh tries 65 million, and
+  slow/every_product.stet tries all four billion. TwoSum and fusing are tried on random numbers.
+- Appending -0 changes nothing, and a zero result is +0.
+- The sizes that a `SizeMismatch` or a `BadShape` reports, and the text of each failure.
+- That the optimized, threaded code does what the source says. test/large.sh compares it with exact
+  integer arithmetic, on 2 million rows and on 100 million entries, with and without AVX-512. The
+  other tests make that comparison on unoptimized code, without relying on the given facts.
+
+Past those two lengths, the rules that name them are neither proved nor tested, and rest on the
+argument at the top of internal/kernel.stet.
 
 ## Speed
 A large matrix's rows are shared among the cores, and a single vector uses one. These are times on
