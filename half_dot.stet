@@ -159,6 +159,7 @@ pub fn Matrix.dots(self, query: [F16]) -> List<Estimate>
     every i in 0..@rows { identical(result[i], dot(@row(i), query)) }
   }
 
+  claim (fails NotFinite) == (query.size == @columns and not query.all(exact.is_finite))
   claim if fails NotFinite { index } { is_first_bad(index, query, query) }
   claim if is_covered(@columns) {
     succeeds
