@@ -248,6 +248,32 @@ test "a bad entry is found in every lane of every kind of row" {
   }
 }
 
+// Reads the text as a person would, and not back into F32s.
+fn read_printed(estimate: Estimate) -> (F64, F64) {
+  text = "{estimate}"
+  [value, bound] = text.split_text(" ± ").filter_map(number => number.to_float()) else {
+    panic("can't read {text}")
+  }
+
+  (value, bound)
+}
+
+test "the printed range holds the exact answer, when every rounding goes the same way" {
+  // One lane's compensation keeps rounding up, which takes the sum from just under halfway between
+  // two F32s to the upper one. Its shortest decimal, 64.00597, is almost half a place higher still.
+  var a = List.filled(4096, F16.from_bits(0)), b = copy a
+  (a[0], b[0]) = (F16.from_f32(8.0), F16.from_f32(8.0))
+  (a[1], b[1]) = (F16.from_f32(654.0), F16.from_f32(F32(1).ldexp(-17)))
+  for row in 1..256 {
+    skew = if row <= 64 { 0.0 } else { 1.0 }
+    a[16 * row] = F16.from_f64((512.0 - skew).ldexp(-18))
+    b[16 * row] = F16.from_f64((512.0 + skew).ldexp(-18))
+  }
+
+  (value, bound) = read_printed(dot(a, b))
+  expect (value - exact.sums(a, b).total).abs() <= bound
+}
+
 test "each failure says what's wrong" {
   expect "{SizeMismatch { left: 3, right: 4 }}" == "one vector has 3 entries, and the other has 4"
   expect "{NotFinite { index: 7 }}" == "entry 7 is an infinity or a NaN"
