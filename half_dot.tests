@@ -274,6 +274,21 @@ test "the printed range holds the exact answer, when every rounding goes the sam
   expect (value - exact.sums(a, b).total).abs() <= bound
 }
 
+test "the printed range holds any answer that the claims allow" (seed: u64, kind: Kind, size: u8) {
+  var rng = random.new(seed)
+  a = samples.vector(edit rng, kind, size)
+  b = samples.vector(edit rng, kind, size)
+  for found in [dot(a, b), norm(a)] {
+    // `is_bounded` lets the exact answer be this far to either side of the value.
+    reach = 0.9 * F64(found.bound)
+    (value, bound) = read_printed(found)
+    expect (value - F64(found.value)).abs() + reach <= bound
+
+    // Nor may the text get there by overstating the bound.
+    expect F32(bound) == found.bound
+  }
+}
+
 test "each failure says what's wrong" {
   expect "{SizeMismatch { left: 3, right: 4 }}" == "one vector has 3 entries, and the other has 4"
   expect "{NotFinite { index: 7 }}" == "entry 7 is an infinity or a NaN"
