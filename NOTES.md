@@ -11,7 +11,8 @@
   since different lengths nearly always mean that the caller has mixed up two kinds of vector.
 
 ## Rules that must always hold
-1. The true dot product or norm is never further from the value that I get than the bound says.
+1. The true dot product or norm is never further from the value that I get than the bound says,
+   whether I read the result's fields or print it.
 2. The bound is the stated multiple of unit roundoff, and doesn't loosen as my vectors get longer.
 3. No product of two entries is rounded, however large or small they are.
 4. A vector of odd length gives me the same result as it does with a zero appended.

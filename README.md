@@ -15,7 +15,7 @@ fn halves(xs: [F32]) -> List<F16> { xs.map(F16.from_f32) }
 fn main() {
   query = halves([3.0, 4.0])
   found = half_dot.dot(halves([2.0, -1.0]), query)
-  Console.print("{found.value}, give or take {found.bound}")  // 2, give or take 0.0000011920929
+  Console.print("{found}")  // 2 ± 0.0000011920929
   Console.print("{half_dot.norm(query)}")  // 5 ± 5.9604645e-7
 
   entries = halves([1.0, 0.0, 0.0, 1.0, 1.0, 1.0])  // Three rows of two.
@@ -44,6 +44,9 @@ The exact real answer is within `bound` of `value`. With unit roundoff u = 2⁻�
 The bound is itself computed in floating point, and is within 0.003% of that formula. The real
 error is at most 1.01u times the same quantity, which leaves ample room for that. The argument is at
 the top of internal/kernel.stet.
+
+An `Estimate` prints its value with up to 17 digits, so the printed range holds the exact answer too.
+Printing `value` by itself rounds it again, by up to half the bound.
 
 ## What's proved, and what's tested
 **Proved for every input:**
@@ -75,6 +78,7 @@ the model, one addition at a time.
 - The two given facts. Each product is exact: test/large.sh tries 65 million, and
   slow/every_product.stet tries all four billion. TwoSum and fusing are tried on random numbers.
 - Appending -0 changes nothing, and a zero result is +0.
+- The printed range holds the exact answer.
 - The sizes that a `SizeMismatch` or a `BadShape` reports, and the text of each failure.
 - That the optimized, threaded code does what the source says. test/large.sh compares it with exact
   integer arithmetic, on 2 million rows and on 100 million entries, with and without AVX-512. The

@@ -31,7 +31,9 @@ const entries_per_job = 1 << 17
 pub data Estimate { value: F32, bound: F32 }
 
 Estimate is Shown {
-  fn text(self) -> Text { "{@value} ± {@bound}" }
+  // An F32 prints as a short decimal that may be a unit roundoff away, which the bound has no room
+  // for. So the value is printed as an F64.
+  fn text(self) -> Text { "{F64(@value)} ± {@bound}" }
 }
 
 // Two vectors that have to be the same length aren't.
