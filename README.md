@@ -54,6 +54,7 @@ Printing `value` by itself rounds it again, by up to half the bound.
 - `dot` and `dots` fail with `SizeMismatch` exactly when the lengths differ.
 - `Matrix.new` accepts exactly the shapes that make whole rows of 1 to 2⁵⁶ columns, and `row` returns
   just that row's entries.
+- A `SizeMismatch` or a `BadShape` reports the sizes that were passed.
 - `dots` and `norms` return one result for each row, with the same bits as that row gives alone.
 - Appending +0 to vectors of odd length changes neither the result's bits nor whether there is one.
 - A norm is never negative. No value that's returned is an infinity or a NaN, since that's checked
@@ -79,7 +80,7 @@ the model, one addition at a time.
   slow/every_product.stet tries all four billion. TwoSum and fusing are tried on random numbers.
 - Appending -0 changes nothing, and a zero result is +0.
 - The printed range holds the exact answer.
-- The sizes that a `SizeMismatch` or a `BadShape` reports, and the text of each failure.
+- The text of each failure.
 - That the optimized, threaded code does what the source says. test/large.sh compares it with exact
   integer arithmetic, on 2 million rows and on 100 million entries, with and without AVX-512. The
   other tests make that comparison on unoptimized code, without relying on the given facts.

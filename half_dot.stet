@@ -74,6 +74,7 @@ pub type Matrix { entries: [F16], pub readonly rows: Size, pub readonly columns:
 pub fn dot(a: [F16], b: [F16]) -> Estimate fails SizeMismatch | NotFinite {
   claim never panics
   claim (fails SizeMismatch) == (a.size != b.size)
+  claim if fails SizeMismatch { left, right } { left == a.size and right == b.size }
   claim succeeds == (a.size == b.size and modeled_dot(a, b).value.is_finite())
   claim if succeeds { identical(result, modeled_dot(a, b)) }
   claim if succeeds and givens.hold() { a.all(exact.is_finite) and b.all(exact.is_finite) }
@@ -128,6 +129,7 @@ pub fn Matrix.new(entries: [F16], columns: Int) -> Matrix fails BadShape {
   claim never panics
   claim succeeds == (1 <= columns <= 1 << 56 and entries.size % columns == 0)
   claim if succeeds { result.columns == columns and result.entries == entries }
+  claim if fails BadShape(shape) { shape.entries == entries.size and shape.columns == columns }
 
   if Size.of(columns) is some(width) and width >= 1 and entries.size % width == 0 {
     return Matrix { entries, rows: entries.size / width, columns: width }
@@ -152,6 +154,7 @@ pub fn Matrix.dots(self, query: [F16]) -> List<Estimate>
     fails SizeMismatch | NotFinite | RowNotFinite {
   claim never panics
   claim (fails SizeMismatch) == (query.size != @columns)
+  claim if fails SizeMismatch { left, right } { left == @columns and right == query.size }
   claim if succeeds { result.size == @rows }
   claim if query.size == @columns and count_leading_finite(query) == query.size {
     succeeds == every i in 0..@rows { dot(@row(i), query) succeeds }
