@@ -1,4 +1,5 @@
-// Every call here is also checked against exact arithmetic, by the package's tested claims.
+// The package's tested claims also check the calls here against exact arithmetic, though in a very
+// long loop Stet checks only some of them.
 
 import random
 import ./internal/samples { Kind }
@@ -189,6 +190,7 @@ test "a row gives the same result as it does alone" (seed: u64, kind: Kind, rows
 }
 
 test "so do rows that take several blocks, and matrices that take several jobs" {
+  set_max_claim_steps(1_000_000_000)
   (rows, columns) = each((3, 4099), (2, entries_per_job + 1), (700, 201))
   expect_rows_match_vectors(4, :any_finite, rows, columns)
 }
