@@ -2,6 +2,9 @@
 
 ## Open questions about the spec
 - **Which multiple of unit roundoff?** The spec leaves it open. It's 2, at every length.
+- **Must the bound equal its formula to the last digit?** No. The sum of the absolute products is
+  itself added up in floating point, so the bound may be up to 0.003% over or under the formula. It
+  holds either way. Compensating that sum too would narrow this, and would slow every dot product.
 - **What bounds a norm?** The sum of its absolute products is the norm squared, which is the wrong
   scale: for a small norm, no single-precision value would meet it. So a norm's bound is the same
   multiple of unit roundoff times the norm itself.

@@ -69,7 +69,7 @@ proofs/givens.stet, and neither is about this package's code.
   - Finite entries are always accepted, and a refusal names the first one that isn't finite.
   - The exact answer is within the bound, and the bound is within 0.003% of its formula.
   - A norm is zero exactly when all the entries are.
-- For up to 2²⁹ entries (1 GiB), the real error is at most 1.01u.
+- For up to 2²⁹ entries (1 GiB), the real error is at most 1.01u × Σ|aᵢbᵢ|, or 1.01u × the norm.
 
 The exact answer in those claims is a sum of whole numbers (proofs/tally.stet). The kernel is proved
 to give the same bits as a scalar model (proofs/model.stet), and the error is then followed through
