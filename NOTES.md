@@ -1,28 +1,42 @@
 # Notes
 
 ## Open questions about the spec
-- **Which multiple of unit roundoff?** The spec leaves it open. It's 2, at every length.
-- **Must the bound equal its formula to the last digit?** No. The sum of the absolute products is
-  itself added up in floating point, so the bound may be up to 0.003% over or under the formula. It
-  holds either way. Compensating that sum too would narrow this, and would slow every dot product.
-- **What bounds a norm?** The sum of its absolute products is the norm squared, which is the wrong
-  scale: for a small norm, no single-precision value would meet it. So a norm's bound is the same
-  multiple of unit roundoff times the norm itself.
-- **What about an infinity or a NaN?** There's no exact real result to be near, so the call fails,
-  and says where the entry is. One such entry fails a whole matrix call.
-- **May a vector of 3 entries meet one of 4?** No. The appended zero is taken to go on both vectors,
-  since different lengths nearly always mean that the caller has mixed up two kinds of vector.
+None.
 
 ## Rules that must always hold
-1. The true dot product or norm is never further from the value that I get than the bound says,
-   whether I read the result's fields or print it.
+1. The true dot product, norm, cosine or distance is never further from the value that I get than
+   the bound says, whether I read the result's fields or print it.
 2. The bound is the stated multiple of unit roundoff, and doesn't loosen as my vectors get longer.
 3. No product of two entries is rounded, however large or small they are.
 4. A vector of odd length gives me the same result as it does with a zero appended.
 5. A norm is never negative, and it's zero only for a vector of zeros.
-6. A row of a matrix gives me the same result as that vector does alone.
+6. A row of a matrix gives me the same result as that vector does alone, and so does a row that a
+   search returns.
 7. Input that has no answer is refused. It never gets a made-up number, or crashes my program.
+8. No row that a search leaves out, or puts later, is truly better than one that it puts earlier.
+9. A cosine is never outside -1 to 1. It's exactly 1 when one vector is a positive multiple of the
+   other, and exactly -1 for a negative multiple.
+10. A distance is never negative, and it's zero only for vectors that are equal entry by entry,
+    where -0 equals +0.
 
 ## Other rules
-- Empty vectors have a dot product and a norm of 0, with a bound of 0.
+- The multiple of unit roundoff is 2, at every length. A cosine's bound is just 2u.
+- A dot product's bound may be up to 0.003% over or under its formula, since the sum of the absolute
+  products is itself added up in floating point. It holds either way.
+- A norm's bound is 2u times the norm itself, and a distance's is 2u times the distance.
+- An infinity or a NaN fails the call, which says where the entry is. One such entry fails a whole
+  matrix call.
+- Vectors of different lengths are refused, even 3 entries and 4. An appended zero goes on both.
+- Empty vectors have a dot product, a norm and a distance of 0, with a bound of 0.
 - A zero result is always +0.
+- A vector of zeros, or an empty one, has no cosine. The refusal says which vector it was, or the
+  first if both. Different lengths are refused before that, and then an infinity or a NaN.
+- Of rows whose exact scores are equal, a search puts the lower row number first.
+- A search returns every row if there are too few, and none for a count of 0. By cosine it passes
+  over rows of zeros, which the other measures rank like any row.
+- A search refuses these, in this order: a negative count, a query of the wrong length, an infinity
+  or a NaN in the query, a query of zeros for cosine, and the first infinity or NaN in the matrix. It
+  does so even if the count is 0, or the bad row wouldn't have been returned.
+- A search's answer doesn't depend on the processor or the number of cores.
+- The best 10 of a million ordinary rows of 768 take at most about three times as long as their dot
+  products do. A store full of exact ties takes seconds, not minutes.
