@@ -57,6 +57,18 @@ RowNotFinite is Shown {
   fn text(self) -> Text { "entry {@column} of row {@row} is an infinity or a NaN" }
 }
 
+// Which of a call's vectors a failure is about.
+pub type Operand = first | second
+
+// A vector of zeros, or an empty one, has no direction, and so no cosine.
+pub data ZeroVector { which: Operand }
+
+ZeroVector is Shown {
+  fn text(self) -> Text {
+    "the {@which.name} vector has no cosine, since it's all zeros"
+  }
+}
+
 // The entries don't divide into whole rows, or no row could have that many columns.
 pub data BadShape { entries: Size, columns: Int }
 
@@ -123,6 +135,29 @@ pub fn norm(xs: [F16]) -> Estimate fails NotFinite {
   estimate = norm_from(kernel.sum_squares(xs, xs.size))
   if estimate.value.is_finite() { return estimate }
   fail NotFinite { index: count_leading_finite(xs) }
+}
+
+// Returns the cosine of the angle between two vectors. Its bound is always 2 × unit roundoff.
+pub fn cosine(a: [F16], b: [F16]) -> Estimate fails SizeMismatch | NotFinite | ZeroVector {
+  claim never panics
+  claim (fails SizeMismatch) == (a.size != b.size)
+  claim if fails SizeMismatch { left, right } { left == a.size and right == b.size }
+  tested claim succeeds
+    == (are_finite(a, b) and not a.all(exact.is_zero) and not b.all(exact.is_zero))
+  tested claim if fails NotFinite { index } { is_first_bad(index, a, b) }
+  tested claim if fails ZeroVector { which } { is_first_zero(which, a, b) }
+  tested claim if succeeds { is_cosine_of(result, a, b) }
+
+  if a.size != b.size { fail SizeMismatch { left: a.size, right: b.size } }
+
+  (a_squares, b_squares) = (kernel.sum_squares(a, a.size), kernel.sum_squares(b, b.size))
+  if not (a_squares.is_finite() and b_squares.is_finite()) {
+    fail NotFinite { index: min(count_leading_finite(a), count_leading_finite(b)) }
+  }
+
+  if a_squares == 0.0 { fail ZeroVector { which: :first } }
+  if b_squares == 0.0 { fail ZeroVector { which: :second } }
+  cosine_from(kernel.sum_products(a, b, a.size).total, a_squares, b_squares)
 }
 
 pub fn Matrix.new(entries: [F16], columns: Int) -> Matrix fails BadShape {
@@ -286,6 +321,13 @@ fn norm_from(sum_of_squares: F64) -> Estimate {
   Estimate { value, bound: bound_for(value) }
 }
 
+// The absolute products add up to no more than the product of the norms, so the quotient is within
+// u/50 of the true cosine. Anything within u/2 of 1 or -1 rounds to it, so there's no need to
+// clamp.
+fn cosine_from(products: F64, a_squares: F64, b_squares: F64) -> Estimate {
+  Estimate { value: F32(products / (a_squares.sqrt() * b_squares.sqrt())), bound: bound_for(1.0) }
+}
+
 // This multiplies by a power of two, so it doesn't round.
 fn bound_for(scale: F32) -> F32 { bound_multiple * unit_roundoff * scale }
 
@@ -308,6 +350,16 @@ spec fn Matrix.is_first_bad(self, row: Int, column: Int) -> Bool {
   0 <= column < @columns and is_first_bad(row * @columns + column, @entries, @entries)
 }
 
+// Says that both vectors are finite, and that `which` is the first of them to be all zeros.
+spec fn is_first_zero(which: Operand, a: [F16], b: [F16]) -> Bool {
+  are_finite(a, b)
+    and if a.all(exact.is_zero) {
+      which == :first
+    } else {
+      which == :second and b.all(exact.is_zero)
+    }
+}
+
 spec fn is_dot_of(estimate: Estimate, a: [F16], b: [F16]) -> Bool {
   sums = exact.sums(a, b)
   is_estimate_of(estimate, sums.total, sums.magnitude)
@@ -316,6 +368,17 @@ spec fn is_dot_of(estimate: Estimate, a: [F16], b: [F16]) -> Bool {
 spec fn is_norm_of(estimate: Estimate, xs: [F16]) -> Bool {
   length = exact.sums(xs, xs).total.sqrt()
   is_estimate_of(estimate, length, length)
+}
+
+spec fn is_cosine_of(estimate: Estimate, a: [F16], b: [F16]) -> Bool {
+  is_cosine(estimate, exact.cosine(a, b))
+}
+
+// Says that the bound is 2^-23, and that the value is in range and well within it of the answer.
+spec fn is_cosine(estimate: Estimate, answer: F64) -> Bool {
+  F64(estimate.bound) == 1.0 / 8_388_608.0
+    and -1.0 <= estimate.value <= 1.0
+    and (F64(estimate.value) - answer).abs() <= 1.05 / 16_777_216.0
 }
 
 spec fn is_estimate_of(estimate: Estimate, answer: F64, scale: F64) -> Bool {

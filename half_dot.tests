@@ -166,6 +166,83 @@ test "a norm refuses an infinity or a NaN" {
   expect norm(xs) fails NotFinite { index: at }
 }
 
+test "a cosine comes with a bound of 2u" {
+  found = cosine(halves([3.0, 4.0]), halves([4.0, 3.0]))
+  expect (F64(found.value) - 0.96).abs() <= F64(1).ldexp(-23) and found.bound == F32(1).ldexp(-23)
+  expect cosine(halves([1.0, 1.0, 1.0]), halves([1.0, 1.0, 1.0])).value == 1.0
+  expect cosine(halves([1.0, 1.0, 1.0]), halves([-2.0, -2.0, -2.0])).value == -1.0
+  expect cosine(halves([1.0, 0.0]), halves([0.0, -5.0])).value.bits() == 0
+}
+
+test "a cosine's bound holds" (seed: u64, left: Kind, right: Kind, size: u16) {
+  var rng = random.new(seed)
+  a = samples.vector(edit rng, left, size % 10_000)
+  b = samples.vector(edit rng, right, a.size)
+  if a.all(exact.is_zero) or b.all(exact.is_zero) {
+    expect cosine(a, b) fails ZeroVector { .. }
+  } else {
+    found = cosine(a, b)
+    expect (F64(found.value) - exact.cosine(a, b)).abs() <= F64(found.bound)
+  }
+}
+
+test "the cosine of multiples is exactly 1 or -1" (seed: u64, size: u16, m: u8, n: u8) {
+  // Each entry has 5 bits and each factor 6, so the multiples are exact, at any exponent.
+  var rng = random.new(seed)
+  xs = List.filled_by(size % 5000, _ => F32(rng.between(-31, 31)).ldexp(rng.between(-24, 5)))
+    + [1.0]
+  (left, right) = (F32(m % 63 + 1), F32(n % 63 + 1))
+  a = halves(xs.map(x => left * x))
+  expect cosine(a, halves(xs.map(x => right * x))).value == 1.0
+  expect cosine(a, halves(xs.map(x => -right * x))).value == -1.0
+}
+
+test "the cosine of near copies is never outside -1 to 1" {
+  var rng = random.new(6)
+  kind = each(Kind.all)
+  for _ in 0..10 {
+    a = samples.vector(edit rng, kind, 768)
+    var b = copy a
+    at = rng.below(768)
+    b[at] = F16.from_bits(b[at].bits() ^ 1)
+    expect cosine(a, a).value == 1.0 and cosine(a, b).value <= 1.0
+    expect cosine(a, b.map(x => F16.from_f32(-x.to_f32()))).value >= -1.0
+  }
+}
+
+test "the smallest and the largest vectors have a cosine" {
+  (tiny, huge) = (F32(1).ldexp(-24), F32(65504))
+  expect cosine(halves([tiny]), halves([each(tiny, huge)])).value == 1.0
+  found = cosine(halves([huge, 0.0, tiny]), halves([0.0, huge, -tiny]))
+  expect found.value == F32(-F64(1).ldexp(-48) / (65504.0 * 65504.0))
+}
+
+test "appending a zero doesn't change a cosine" {
+  var rng = random.new(7)
+  zero = halves([each(0.0, -0.0)])
+  for size in List.filled_by(66, i => i + 1) + [4095, 4096, 4097] {
+    a = samples.vector(edit rng, :any_finite, size)
+    b = samples.vector(edit rng, :any_finite, size)
+    expect cosine(a + zero, b + zero) == cosine(a, b)
+  }
+}
+
+test "a vector of zeros has no cosine, and the first one is named" {
+  (zeros, other) = (halves([0.0, -0.0]), halves([1.0, 2.0]))
+  expect cosine(other, zeros) fails ZeroVector { which: :second }
+  expect cosine(zeros, other) fails ZeroVector { which: :first }
+  expect cosine(zeros, zeros) fails ZeroVector { which: :first }
+  expect cosine([], []) fails ZeroVector { which: :first }
+}
+
+test "a cosine refuses different lengths, and then an infinity or a NaN, before zeros" {
+  (zeros, bad) = (halves([0.0, 0.0]), halves([1.0, each(not_finite_values())]))
+  expect cosine([], bad) fails SizeMismatch { left: 0, right: 2 }
+  expect cosine(zeros, bad) fails NotFinite { index: 1 }
+  expect cosine(bad, zeros) fails NotFinite { index: 1 }
+  expect cosine(bad, bad.reversed()) fails NotFinite { index: 0 }
+}
+
 test "a matrix gives a result for each row, in order" {
   entries = halves([3.0, 4.0, 0.0, 0.0, -5.0, 12.0])
   matrix = Matrix.new(entries, 2)
@@ -296,4 +373,6 @@ test "each failure says what's wrong" {
   expect "{NotFinite { index: 7 }}" == "entry 7 is an infinity or a NaN"
   expect "{RowNotFinite { row: 2, column: 7 }}" == "entry 7 of row 2 is an infinity or a NaN"
   expect "{BadShape { entries: 3, columns: 2 }}" == "3 entries can't be divided into rows of 2"
+  expect "{ZeroVector { which: :second }}"
+    == "the second vector has no cosine, since it's all zeros"
 }

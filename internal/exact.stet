@@ -31,3 +31,10 @@ pub fn sums(a: [F16], b: [F16]) -> Sums {
 
   Sums { total: F64(total).ldexp(-48), magnitude: F64(magnitude).ldexp(-48) }
 }
+
+// This is within a few parts in 10^16, if neither vector is all zeros.
+pub fn cosine(a: [F16], b: [F16]) -> F64 {
+  require a.size == b.size
+
+  sums(a, b).total / (sums(a, a).total.sqrt() * sums(b, b).total.sqrt())
+}
