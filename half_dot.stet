@@ -3,6 +3,7 @@
 pub module
 
 import half { F16 }
+import ./internal/differences
 import ./internal/exact
 import ./internal/kernel
 import ./proofs/block_error { are_finite }
@@ -158,6 +159,24 @@ pub fn cosine(a: [F16], b: [F16]) -> Estimate fails SizeMismatch | NotFinite | Z
   if a_squares == 0.0 { fail ZeroVector { which: :first } }
   if b_squares == 0.0 { fail ZeroVector { which: :second } }
   cosine_from(kernel.sum_products(a, b, a.size).total, a_squares, b_squares)
+}
+
+// Returns the Euclidean distance between two vectors. Its bound is 2 × unit roundoff × the
+// distance.
+pub fn distance(a: [F16], b: [F16]) -> Estimate fails SizeMismatch | NotFinite {
+  claim never panics
+  claim (fails SizeMismatch) == (a.size != b.size)
+  claim if fails SizeMismatch { left, right } { left == a.size and right == b.size }
+  tested claim succeeds == are_finite(a, b)
+  tested claim if fails NotFinite { index } { is_first_bad(index, a, b) }
+  tested claim if succeeds { is_distance_of(result, a, b) }
+  tested claim if succeeds { (result.value == 0.0) == are_equal(a, b) }
+
+  if a.size != b.size { fail SizeMismatch { left: a.size, right: b.size } }
+
+  estimate = norm_from(differences.sum_squares(a, b, a.size))
+  if estimate.value.is_finite() { return estimate }
+  fail NotFinite { index: min(count_leading_finite(a), count_leading_finite(b)) }
 }
 
 pub fn Matrix.new(entries: [F16], columns: Int) -> Matrix fails BadShape {
@@ -368,6 +387,16 @@ spec fn is_dot_of(estimate: Estimate, a: [F16], b: [F16]) -> Bool {
 spec fn is_norm_of(estimate: Estimate, xs: [F16]) -> Bool {
   length = exact.sums(xs, xs).total.sqrt()
   is_estimate_of(estimate, length, length)
+}
+
+spec fn is_distance_of(estimate: Estimate, a: [F16], b: [F16]) -> Bool {
+  length = exact.distance(a, b)
+  is_estimate_of(estimate, length, length)
+}
+
+// Says that two vectors are equal entry by entry, where -0 equals +0.
+spec fn are_equal(a: [F16], b: [F16]) -> Bool {
+  a.size == b.size and every i in 0..a.size { exact.units(a[i]) == exact.units(b[i]) }
 }
 
 spec fn is_cosine_of(estimate: Estimate, a: [F16], b: [F16]) -> Bool {

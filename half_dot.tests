@@ -243,6 +243,62 @@ test "a cosine refuses different lengths, and then an infinity or a NaN, before 
   expect cosine(bad, bad.reversed()) fails NotFinite { index: 0 }
 }
 
+test "a distance comes with a bound of 2u times itself" {
+  expect distance(halves([1.0, 2.0, 3.0]), halves([4.0, 6.0, 3.0]))
+    == Estimate { value: 5.0, bound: F32(5).ldexp(-23) }
+
+  step = F32(1).ldexp(-10)
+  expect distance(halves([2048.0, 1.0, 0.0]), halves([2048.0, 1.0 + step, -0.0]))
+    == Estimate { value: step, bound: F32(1).ldexp(-33) }
+}
+
+test "the distance between equal vectors, or empty ones, is exactly +0" {
+  for found in [distance(halves([65504.0, 0.0]), halves([65504.0, -0.0])), distance([], [])] {
+    expect found.value.bits() == 0 and found.bound.bits() == 0
+  }
+}
+
+test "a distance's bound holds" (seed: u64, left: Kind, right: Kind, size: u16) {
+  var rng = random.new(seed)
+  a = samples.vector(edit rng, left, size % 10_000)
+  b = samples.vector(edit rng, right, a.size)
+  found = distance(a, b)
+  expect (F64(found.value) - exact.distance(a, b)).abs() <= F64(found.bound)
+}
+
+test "the smallest difference between huge vectors is their distance, wherever it is" {
+  for at in 0..35 {
+    var a = List.filled(35, F16.from_f32(65504.0)), b = copy a
+    (a[at], b[at]) = (F16.from_bits(0x3ff), F16.from_bits(0x400))
+    expect distance(a, b).value == F32(1).ldexp(-24)
+  }
+}
+
+test "a distance far beyond the largest half float doesn't overflow" {
+  a = List.filled(10_000, F16.from_f32(65504.0))
+  expect distance(a, List.filled(a.size, F16.from_f32(-65504.0))).value == 13_100_800.0
+}
+
+test "appending a zero doesn't change a distance" {
+  var rng = random.new(8)
+  kind = each(Kind.all)
+  zero = halves([each(0.0, -0.0)])
+  for size in 0..66 {
+    a = samples.vector(edit rng, kind, size)
+    b = samples.vector(edit rng, kind, size)
+    expect distance(a + zero, b + zero) == distance(a, b)
+  }
+}
+
+test "a distance refuses different lengths, and then an infinity or a NaN, even in both vectors" {
+  (good, bad) = (halves([0.0, 1.0]), halves([1.0, each(not_finite_values())]))
+  expect distance(bad, []) fails SizeMismatch { left: 2, right: 0 }
+  expect distance(good, bad) fails NotFinite { index: 1 }
+  expect distance(bad, good) fails NotFinite { index: 1 }
+  expect distance(bad, bad) fails NotFinite { index: 1 }
+  expect distance(bad, bad.reversed()) fails NotFinite { index: 0 }
+}
+
 test "a matrix gives a result for each row, in order" {
   entries = halves([3.0, 4.0, 0.0, 0.0, -5.0, 12.0])
   matrix = Matrix.new(entries, 2)
@@ -322,6 +378,8 @@ test "a bad entry is found in every lane of every kind of row" {
     expect dot(xs, zeros) fails NotFinite { index: column }
     expect dot(zeros, xs) fails NotFinite { index: column }
     expect norm(xs) fails NotFinite { index: column }
+    expect cosine(zeros, xs) fails NotFinite { index: column }
+    expect distance(zeros, xs) fails NotFinite { index: column }
     expect Matrix.new(entries, columns).dots(zeros) fails RowNotFinite { row: 1, column }
     expect Matrix.new(entries, columns).norms() fails RowNotFinite { row: 1, column }
   }
@@ -357,7 +415,8 @@ test "the printed range holds any answer that the claims allow" (seed: u64, kind
   var rng = random.new(seed)
   a = samples.vector(edit rng, kind, size)
   b = samples.vector(edit rng, kind, size)
-  for found in [dot(a, b), norm(a)] {
+  one = halves([1.0])  // This gives even a vector of zeros a cosine.
+  for found in [dot(a, b), norm(a), cosine(a + one, b + one), distance(a, b)] {
     // `is_bounded` lets the exact answer be this far to either side of the value.
     reach = 0.9 * F64(found.bound)
     (value, bound) = read_printed(found)

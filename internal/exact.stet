@@ -38,3 +38,22 @@ pub fn cosine(a: [F16], b: [F16]) -> F64 {
 
   sums(a, b).total / (sums(a, a).total.sqrt() * sums(b, b).total.sqrt())
 }
+
+// Returns the sum of the squared differences, as a multiple of 2^-48.
+pub fn squared_distance(a: [F16], b: [F16]) -> i128 {
+  require a.size == b.size
+
+  var total = i128(0)
+  for i in 0..a.size {
+    difference = i128(units(a[i]) - units(b[i]))
+    total += difference * difference
+  }
+
+  total
+}
+
+pub fn distance(a: [F16], b: [F16]) -> F64 {
+  require a.size == b.size
+
+  F64(squared_distance(a, b)).ldexp(-48).sqrt()
+}

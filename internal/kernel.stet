@@ -21,7 +21,7 @@ import ../proofs/model { Lane }
 
 // Entry i always goes to lane i % 16, so the result is the same on every processor, and appending
 // zeros can't change it.
-const lane_count = 16
+pub const lane_count = 16
 
 // The error in a block grows with the square of this size. See above before you raise it.
 const block_size = 256 * lane_count
@@ -29,7 +29,7 @@ const block_size = 256 * lane_count
 // In entries. The processor's own prefetcher doesn't keep up with this loop.
 const prefetch_distance = 2048
 
-type Row = [F32; lane_count]
+pub type Row = [F32; lane_count]
 
 // If any entry is an infinity or a NaN, the total isn't finite.
 pub data Sums { total: F64, magnitude: F64 }
@@ -116,7 +116,7 @@ inline fn sum_block(a: [F16], b: [F16], start: Size, end: Size) -> Sums {
 }
 
 // Each pair goes to two neighboring lanes, which lets one instruction load and widen the whole row.
-inline fn load_row(xs: [F16], at: Size) -> Row {
+pub inline fn load_row(xs: [F16], at: Size) -> Row {
   require at + lane_count <= xs.size
 
   claim every k in 0..lane_count { identical(result[k], xs[at + k].to_f32()) }
@@ -132,7 +132,7 @@ inline fn load_row(xs: [F16], at: Size) -> Row {
 }
 
 // Loads the entries that are too few for a row, followed by zeros.
-inline fn load_last_row(xs: [F16], at: Size, end: Size) -> Row {
+pub inline fn load_last_row(xs: [F16], at: Size, end: Size) -> Row {
   require at < end < at + lane_count, end <= xs.size
 
   claim every k in 0..lane_count {
@@ -160,7 +160,7 @@ inline fn load_last_row(xs: [F16], at: Size, end: Size) -> Row {
 }
 
 // This stops at the end, so that a short vector doesn't drag its neighbors into the cache.
-inline fn prefetch_after(xs: [F16], at: Size) {
+pub inline fn prefetch_after(xs: [F16], at: Size) {
   if at + prefetch_distance < xs.size { xs.prefetch(at + prefetch_distance) }
 }
 
