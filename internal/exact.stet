@@ -1,6 +1,7 @@
 // The plain version that claims and tests judge the package by. It works in integers, from the
 // entries' bits, and shares no code with the kernel.
 
+import big { Integer }
 import half { F16 }
 
 // Each sum is exact until it's rounded, once, to an F64. That's 2^29 times finer than an F32.
@@ -30,6 +31,25 @@ pub fn sums(a: [F16], b: [F16]) -> Sums {
   }
 
   Sums { total: F64(total).ldexp(-48), magnitude: F64(magnitude).ldexp(-48) }
+}
+
+// Returns the sum of the products, as a multiple of 2^-48.
+pub fn dot(a: [F16], b: [F16]) -> i128 {
+  require a.size == b.size
+
+  var total = i128(0)
+  for i in 0..a.size { total += i128(units(a[i])) * units(b[i]) }
+  total
+}
+
+// Returns -1, 0 or 1, as the cosine of `a` and the query is less than that of `b`, equal or
+// greater.
+pub fn compare_cosines(a: [F16], b: [F16], query: [F16]) -> Int {
+  require a.size == query.size, b.size == query.size
+
+  (left, right) = (Integer.from_i128(dot(a, query)), Integer.from_i128(dot(b, query)))
+  (a_squares, b_squares) = (Integer.from_i128(dot(a, a)), Integer.from_i128(dot(b, b)))
+  left.mul(left.abs()).mul(b_squares).compare(right.mul(right.abs()).mul(a_squares))
 }
 
 // This is within a few parts in 10^16, if neither vector is all zeros.
