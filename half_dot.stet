@@ -1,11 +1,15 @@
-// Dot products and norms of half-float vectors, in single precision, each with an error bound.
+// Dot products, norms, cosines and distances of half-float vectors, in single precision, each with
+// an error bound. search.stet finds a matrix's best rows by them.
 
 pub module
 
+import big { Integer }
 import half { F16 }
+import parallel
 import ./internal/differences
 import ./internal/exact
 import ./internal/kernel
+import ./internal/merits
 import ./proofs/block_error { are_finite }
 import ./proofs/every_half
 import ./proofs/givens
@@ -15,7 +19,7 @@ import ./proofs/rounding { is_near }
 import ./proofs/tally
 import ./proofs/total_error { sharp_size_limit, size_limit }
 
-part proofs/estimates
+part search, proofs/estimates
 
 // The largest relative error of rounding a number to an F32, which is 2^-24.
 pub const unit_roundoff: F32 = 1.0 / 16_777_216.0
@@ -59,7 +63,7 @@ RowNotFinite is Shown {
 }
 
 // Which of a call's vectors a failure is about.
-pub type Operand = first | second
+pub type Operand = first | second | query
 
 // A vector of zeros, or an empty one, has no direction, and so no cosine.
 pub data ZeroVector { which: Operand }
@@ -239,11 +243,7 @@ pub fn Matrix.dots(self, query: [F16]) -> List<Estimate>
     every i in 0..@rows { is_dot_of(result[i], @row(i), query) }
   }
 
-  if query.size != @columns { fail SizeMismatch { left: @columns, right: query.size } }
-
-  index = count_leading_finite(query)
-  if index < query.size { fail NotFinite { index } }
-
+  @refuse_bad_query(query)
   estimates = @map_rows(rest => dot_from(kernel.sum_products(rest, query, @columns)))
   proof bad_dots_show(self, query, estimates)
   @refuse_bad_rows(estimates)
@@ -309,6 +309,13 @@ fn Matrix.entries_from(self, row: Int) -> [F16] {
   claim result.size >= @columns and result[..@columns] == @row(row)
 
   @entries[row * @columns..]
+}
+
+fn Matrix.refuse_bad_query(self, query: [F16]) fails SizeMismatch | NotFinite {
+  if query.size != @columns { fail SizeMismatch { left: @columns, right: query.size } }
+
+  index = count_leading_finite(query)
+  if index < query.size { fail NotFinite { index } }
 }
 
 // This comes after the parallel loop, since the prover can't follow one that fails.

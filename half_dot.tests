@@ -434,4 +434,5 @@ test "each failure says what's wrong" {
   expect "{BadShape { entries: 3, columns: 2 }}" == "3 entries can't be divided into rows of 2"
   expect "{ZeroVector { which: :second }}"
     == "the second vector has no cosine, since it's all zeros"
+  expect "{NegativeCount { count: -1 }}" == "can't search for -1 rows"
 }

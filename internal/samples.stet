@@ -15,6 +15,30 @@ pub fn vector(edit rng: Rng, kind: Kind, size: Size) -> List<F16> {
   List.filled_by(size, _ => entry(edit rng, kind))
 }
 
+// Returns rows that are hard to rank: most are the query or an earlier row, as it is, negated,
+// halved or with one entry moved by a step. Some are zeros.
+pub fn rivals(edit rng: Rng, kind: Kind, query: [F16], rows: Size) -> List<F16> {
+  var vectors: List<List<F16>> = [copy query]
+  for _ in 0..rows {
+    var row = copy vectors[rng.below(vectors.size)]
+    match rng.below(8) {
+      0 | 1 => row = vector(edit rng, kind, query.size)
+      2 => row.fill(with_any_sign(edit rng, 0, 0))
+      3 => row = row.map(x => F16.from_f32(-x.to_f32()))
+      4 => row = row.map(x => F16.from_f32(x.to_f32() / 2.0))
+      5 | 6 => {
+        edit x = row[rng.below(query.size)]
+        x = F16.from_bits(x.bits() ^ 1)
+      }
+      else => {}
+    }
+
+    vectors.push(row)
+  }
+
+  vectors[1..].flatten()
+}
+
 fn entry(edit rng: Rng, kind: Kind) -> F16 {
   match kind {
     :embedding => F16.from_f64(rng.normal() / 16.0)
