@@ -1,7 +1,7 @@
 // Times the package against a plain single-precision loop, on 1.5 GB of entries.
 
 import half { F16 }
-import half_dot { Matrix }
+import half_dot { Matrix, Measure }
 import random
 import extra/timing
 import ../internal/samples
@@ -12,13 +12,14 @@ const options = timing.Options { rounds: 3 }
 fn main() {
   var rng = random.new(1)
   pool = samples.vector(edit rng, :embedding, 1 << 20)
-  entries = List.filled_by(entry_count, i => pool[i % pool.size])
+  entries = List.filled_by(entry_count, _ => pool[rng.below(pool.size)])
 
   for columns in [100, 128, 768, 4096] {
     time_matrix(Matrix.new(entries, columns), samples.vector(edit rng, :embedding, columns))
   }
 
   time_long_vectors(entries)
+  time_ties(entries[..768])
 }
 
 fn time_matrix(matrix: Matrix, query: List<F16>) {
@@ -27,6 +28,9 @@ fn time_matrix(matrix: Matrix, query: List<F16>) {
     bench.time("plain", queries, q => List.filled_by(matrix.rows, i => plain_dot(matrix.row(i), q)))
     bench.time("dots", queries, q => matrix.dots(q))
     bench.time("norms", queries, _ => matrix.norms())
+    for measure in Measure.all {
+      bench.time("best 10 by {measure}", queries, q => matrix.search(q, measure, 10))
+    }
   })
 
   Console.print("{matrix.rows.with_commas()} rows of {matrix.columns}")
@@ -38,9 +42,25 @@ fn time_long_vectors(entries: [F16]) {
   report = timing.run(options, (edit bench) => {
     bench.time("plain", sizes, size => plain_dot(entries[..size], entries[size..]))
     bench.time("dot", sizes, size => half_dot.dot(entries[..size], entries[size..]))
+    bench.time("cosine", sizes, size => half_dot.cosine(entries[..size], entries[size..]))
+    bench.time("distance", sizes, size => half_dot.distance(entries[..size], entries[size..]))
   })
 
   Console.print("two vectors of {(entries.size / 2).with_commas()}")
+  Console.print(report.text())
+}
+
+fn time_ties(row: [F16]) {
+  entries = List.filled_by(entry_count, i => row[i % row.size])
+  matrix = Matrix.new(entries, row.size)
+  queries = timing.inputs([row.reversed()])
+  report = timing.run(options, (edit bench) => {
+    for measure in Measure.all {
+      bench.time("best 10 by {measure}", queries, q => matrix.search(q, measure, 10))
+    }
+  })
+
+  Console.print("{matrix.rows.with_commas()} equal rows of {matrix.columns}")
   Console.print(report.text())
 }
 

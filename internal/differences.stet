@@ -49,8 +49,16 @@ inline fn sum_block(a: [F16], b: [F16], start: Size, end: Size) -> F64 {
 }
 
 inline fn add_squares(edit lanes: Lanes, a: Row, b: Row) {
+  (x, y) = (widen(a), widen(b))
   for k in 0..lane_count {
-    difference = F64(a[k]) - F64(b[k])
+    difference = x[k] - y[k]
     lanes[k] += difference * difference
   }
+}
+
+// Unless this has a loop of its own, the version for AVX-512 converts one entry at a time.
+inline fn widen(row: Row) -> Lanes {
+  var wide = [0.0; lane_count]
+  for k in 0..lane_count { wide[k] = F64(row[k]) }
+  wide
 }
