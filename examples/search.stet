@@ -1,8 +1,8 @@
-// Finds the stored vector that best matches a query, and uses the bounds to tell whether rounding
-// could have picked the wrong one. Then shows how far a plain sum drifts.
+// Finds the stored vectors that best match a query, by each measure. Then shows how far a plain sum
+// drifts.
 
 import half { F16 }
-import half_dot { Estimate, Matrix }
+import half_dot { Matrix, Measure }
 import random
 
 const rows = 10_000
@@ -15,19 +15,13 @@ fn main() {
 
   // The query is a noisy copy of one row.
   query = stored.row(1234).map(x => F16.from_f64(F64(x.to_f32()) + rng.normal()))
-  scores = stored.dots(query)
-  best = scores.find_max_by(score => score.value) else panic("the matrix has rows")
-  rivals = scores.count(score => highest(score) >= lowest(scores[best])) - 1
-  cosine = scores[best].value / (half_dot.norm(stored.row(best)).value * half_dot.norm(query).value)
-  Console.print("Row {best} scores {scores[best]}, with a cosine of {cosine.to_fixed(3)}.")
-  Console.print("{rivals} other rows could really be as good.")
+  for measure in Measure.all {
+    Console.print("The best rows by {measure}:")
+    for hit in stored.search(query, measure, 3) { Console.print("  {hit.row}: {hit.estimate}") }
+  }
 
   show_drift()
 }
-
-fn lowest(score: Estimate) -> F64 { F64(score.value) - F64(score.bound) }
-
-fn highest(score: Estimate) -> F64 { F64(score.value) + F64(score.bound) }
 
 fn show_drift() {
   tenths = List.filled(1_000_000, F16.from_f32(0.1))
