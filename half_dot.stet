@@ -11,6 +11,7 @@ import ./internal/exact
 import ./internal/kernel
 import ./internal/merits
 import ./proofs/block_error { are_finite }
+import ./proofs/difference_model
 import ./proofs/every_half
 import ./proofs/givens
 import ./proofs/model
@@ -147,6 +148,8 @@ pub fn cosine(a: [F16], b: [F16]) -> Estimate fails SizeMismatch | NotFinite | Z
   claim never panics
   claim (fails SizeMismatch) == (a.size != b.size)
   claim if fails SizeMismatch { left, right } { left == a.size and right == b.size }
+  claim succeeds == (a.size == b.size and modeled_cosine(a, b).value.is_finite())
+  claim if succeeds { identical(result, modeled_cosine(a, b)) }
   tested claim succeeds
     == (are_finite(a, b) and not a.all(exact.is_zero) and not b.all(exact.is_zero))
   tested claim if fails NotFinite { index } { is_first_bad(index, a, b) }
@@ -156,13 +159,12 @@ pub fn cosine(a: [F16], b: [F16]) -> Estimate fails SizeMismatch | NotFinite | Z
   if a.size != b.size { fail SizeMismatch { left: a.size, right: b.size } }
 
   (a_squares, b_squares) = (kernel.sum_squares(a, a.size), kernel.sum_squares(b, b.size))
-  if not (a_squares.is_finite() and b_squares.is_finite()) {
-    fail NotFinite { index: min(count_leading_finite(a), count_leading_finite(b)) }
-  }
+  estimate = cosine_from(kernel.sum_products(a, b, a.size).total, a_squares, b_squares)
+  if estimate.value.is_finite() { return estimate }
 
-  if a_squares == 0.0 { fail ZeroVector { which: :first } }
-  if b_squares == 0.0 { fail ZeroVector { which: :second } }
-  cosine_from(kernel.sum_products(a, b, a.size).total, a_squares, b_squares)
+  index = min(count_leading_finite(a), count_leading_finite(b))
+  if index < a.size { fail NotFinite { index } }
+  fail ZeroVector { which: if a_squares == 0.0 { :first } else { :second } }
 }
 
 // Returns the Euclidean distance between two vectors. Its bound is 2 × unit roundoff × the
@@ -171,6 +173,9 @@ pub fn distance(a: [F16], b: [F16]) -> Estimate fails SizeMismatch | NotFinite {
   claim never panics
   claim (fails SizeMismatch) == (a.size != b.size)
   claim if fails SizeMismatch { left, right } { left == a.size and right == b.size }
+  claim succeeds == (a.size == b.size and modeled_distance(a, b).value.is_finite())
+  claim if succeeds { identical(result, modeled_distance(a, b)) }
+  claim if succeeds { result.value >= 0.0 }
   tested claim succeeds == are_finite(a, b)
   tested claim if fails NotFinite { index } { is_first_bad(index, a, b) }
   tested claim if succeeds { is_distance_of(result, a, b) }
@@ -446,3 +451,9 @@ spec fn modeled_dot(a: [F16], b: [F16]) -> Estimate {
 }
 
 spec fn modeled_norm(xs: [F16]) -> Estimate { norm_from(model.totals(xs, xs).total()) }
+
+spec fn modeled_cosine(a: [F16], b: [F16]) -> Estimate {
+  cosine_from(model.totals(a, b).total(), model.totals(a, a).total(), model.totals(b, b).total())
+}
+
+spec fn modeled_distance(a: [F16], b: [F16]) -> Estimate { norm_from(difference_model.total(a, b)) }

@@ -1,7 +1,8 @@
 // Rules that compare two calls. This file is only here for its proofs, and can't be imported.
 
 import half { F16 }
-import ./half_dot { dot, norm }
+import ./half_dot { cosine, distance, dot, norm }
+import ./proofs/difference_model
 import ./proofs/model
 
 spec fn with_zero(xs: [F16]) -> [F16] { xs + [F16.from_bits(0)] }
@@ -22,6 +23,27 @@ pub proof fn odd_norm_is_as_if_padded(xs: [F16]) {
   claim if norm(xs) returns found { identical(norm(with_zero(xs)), found) }
 
   blocks_ignore_zero(xs, xs, (xs.size + 4095) / 4096)
+}
+
+pub proof fn odd_cosine_is_as_if_padded(a: [F16], b: [F16]) {
+  require a.size == b.size, a.size % 2 == 1
+
+  claim (cosine(with_zero(a), with_zero(b)) succeeds) == (cosine(a, b) succeeds)
+  claim if cosine(a, b) returns found { identical(cosine(with_zero(a), with_zero(b)), found) }
+
+  count = (a.size + 4095) / 4096
+  blocks_ignore_zero(a, b, count)
+  blocks_ignore_zero(a, a, count)
+  blocks_ignore_zero(b, b, count)
+}
+
+pub proof fn odd_distance_is_as_if_padded(a: [F16], b: [F16]) {
+  require a.size == b.size, a.size % 2 == 1
+
+  claim (distance(with_zero(a), with_zero(b)) succeeds) == (distance(a, b) succeeds)
+  claim if distance(a, b) returns found { identical(distance(with_zero(a), with_zero(b)), found) }
+
+  difference_blocks_ignore_zero(a, b, difference_model.count_blocks(a.size))
 }
 
 proof fn blocks_ignore_zero(a: [F16], b: [F16], count: Int) {
@@ -58,4 +80,48 @@ proof fn joined_ignores_zero(a: [F16], b: [F16], k: Int, width: Int) {
 
 proof fn lane_ignores_zero(a: [F16], b: [F16], k: Int, rows: Int) {
   claim identical(model.lane(with_zero(a), with_zero(b), k, rows), model.lane(a, b, k, rows))
+}
+
+proof fn difference_blocks_ignore_zero(a: [F16], b: [F16], count: Int) {
+  require a.size == b.size, a.size % 2 == 1
+
+  claim identical(
+    difference_model.blocks(with_zero(a), with_zero(b), count),
+    difference_model.blocks(a, b, count),
+  )
+
+  if count > 0 {
+    (xs, ys) = (difference_model.block(a, count - 1), difference_model.block(b, count - 1))
+    difference_blocks_ignore_zero(a, b, count - 1)
+    if a.size / difference_model.block_size == count - 1 {
+      prove difference_model.block(with_zero(a), count - 1) == with_zero(xs)
+      prove difference_model.block(with_zero(b), count - 1) == with_zero(ys)
+      difference_lanes_ignore_zero(xs, ys, 16)
+    } else {
+      // The zero is in another block.
+      prove difference_model.block(with_zero(a), count - 1) == xs
+      prove difference_model.block(with_zero(b), count - 1) == ys
+    }
+  }
+}
+
+proof fn difference_lanes_ignore_zero(a: [F16], b: [F16], count: Int) {
+  require a.size % 2 == 1
+
+  claim identical(
+    difference_model.lanes(with_zero(a), with_zero(b), count),
+    difference_model.lanes(a, b, count),
+  )
+
+  if count > 0 {
+    difference_lanes_ignore_zero(a, b, count - 1)
+    difference_lane_ignores_zero(a, b, count - 1, (a.size + 15) / 16)
+  }
+}
+
+proof fn difference_lane_ignores_zero(a: [F16], b: [F16], k: Int, rows: Int) {
+  claim identical(
+    difference_model.lane(with_zero(a), with_zero(b), k, rows),
+    difference_model.lane(a, b, k, rows),
+  )
 }
