@@ -11,6 +11,7 @@ import ./internal/exact
 import ./internal/kernel
 import ./internal/merits
 import ./proofs/block_error { are_finite }
+import ./proofs/difference_error
 import ./proofs/difference_model
 import ./proofs/every_half
 import ./proofs/givens
@@ -176,6 +177,13 @@ pub fn distance(a: [F16], b: [F16]) -> Estimate fails SizeMismatch | NotFinite {
   claim succeeds == (a.size == b.size and modeled_distance(a, b).value.is_finite())
   claim if succeeds { identical(result, modeled_distance(a, b)) }
   claim if succeeds { result.value >= 0.0 }
+  claim if succeeds { are_finite(a, b) }
+  claim if a.size <= size_limit and are_finite(a, b) {
+    length = true_distance(a, b)
+    succeeds and is_estimate_of(result, length, length) and (result.value == 0.0) == are_equal(a, b)
+  }
+
+  claim if a.size <= size_limit and fails NotFinite { index } { is_first_bad(index, a, b) }
   tested claim succeeds == are_finite(a, b)
   tested claim if fails NotFinite { index } { is_first_bad(index, a, b) }
   tested claim if succeeds { is_distance_of(result, a, b) }
@@ -183,6 +191,7 @@ pub fn distance(a: [F16], b: [F16]) -> Estimate fails SizeMismatch | NotFinite {
 
   if a.size != b.size { fail SizeMismatch { left: a.size, right: b.size } }
 
+  proof distance_is_right(a, b)
   estimate = norm_from(differences.sum_squares(a, b, a.size))
   if estimate.value.is_finite() { return estimate }
   fail NotFinite { index: min(count_leading_finite(a), count_leading_finite(b)) }
@@ -443,6 +452,8 @@ spec fn is_sharp(estimate: Estimate, answer: F64, scale: F64) -> Bool {
 spec fn is_covered(size: Int) -> Bool { givens.hold() and size <= size_limit }
 
 spec fn true_sums(a: [F16], b: [F16]) -> exact.Sums { tally.of_first(a, b, a.size).sums() }
+
+spec fn true_distance(a: [F16], b: [F16]) -> F64 { difference_error.true_total(a, b).sqrt() }
 
 // These let a proof compare two calls, and reason about one without the kernel's code.
 spec fn modeled_dot(a: [F16], b: [F16]) -> Estimate {

@@ -124,6 +124,39 @@ proof fn roots_are_near(found: F64, squares: F64) {
   }
 }
 
+proof fn distance_is_right(a: [F16], b: [F16]) {
+  require a.size == b.size
+
+  spec estimate = modeled_distance(a, b)
+  spec length = true_distance(a, b)
+  claim if estimate.value.is_finite() { are_finite(a, b) }
+  claim if a.size <= size_limit and are_finite(a, b) {
+    estimate.value.is_finite()
+      and is_estimate_of(estimate, length, length)
+      and (estimate.value == 0.0) == are_equal(a, b)
+  }
+
+  difference_error.bad_entry_spoils_total(a, b)
+  if a.size <= size_limit and are_finite(a, b) {
+    difference_error.total_is_near(a, b)
+    differences_are_positive(a, b, a.size)
+    norm_is_rounded(difference_model.total(a, b), difference_error.true_total(a, b))
+  }
+}
+
+proof fn differences_are_positive(a: [F16], b: [F16], count: Int) {
+  require are_finite(a, b), 0 <= count <= a.size
+
+  claim (difference_error.of_first(a, b, count) == 0)
+    == every i in 0..count { exact.units(a[i]) == exact.units(b[i]) }
+
+  if count > 0 {
+    differences_are_positive(a, b, count - 1)
+    every_half.value_of(a[count - 1])
+    every_half.value_of(b[count - 1])
+  }
+}
+
 // Says that the estimates that aren't finite are just those of the rows that aren't.
 spec fn shows_bad_rows(matrix: Matrix, estimates: [Estimate]) -> Bool {
   estimates.size == matrix.rows and every i in 0..matrix.rows {

@@ -50,7 +50,7 @@ spec fn to_float(n: Int) -> F64 {
   if n < 0 { -size_to_float(-n) } else { size_to_float(n) }
 }
 
-spec fn size_to_float(n: Int) -> F64 {
+pub spec fn size_to_float(n: Int) -> F64 {
   opaque
 
   if not (0 <= n < limb * limb) { return F64.nan() }
@@ -156,9 +156,9 @@ pub proof fn product_is_near(x: F16, y: F16) {
 
 spec fn size_of(n: Int) -> Int { max(n, -n) }
 
-spec fn is_size(x: F64) -> Bool { x == 0.0 or is_scale(x) }
+pub spec fn is_size(x: F64) -> Bool { x == 0.0 or is_scale(x) }
 
-spec fn is_sum(x: F64, y: F64, sum: F64) -> Bool {
+pub spec fn is_sum(x: F64, y: F64, sum: F64) -> Bool {
   is_size(x) and is_size(y) and is_size(sum) and is_near(sum, x + y, 8e-16 * sum)
 }
 
@@ -217,7 +217,7 @@ proof fn part_is_smaller(x: F64, y: F64, sum: F64) {
   claim x <= sum * 1.000000001
 }
 
-proof fn sizes_add_up(m: Int, n: Int) {
+pub proof fn sizes_add_up(m: Int, n: Int) {
   require 0 <= m, 0 <= n, m + n < limb * limb
 
   claim is_sum(size_to_float(m), size_to_float(n), size_to_float(m + n))
@@ -226,7 +226,7 @@ proof fn sizes_add_up(m: Int, n: Int) {
   size_is_in_range(n)
 }
 
-proof fn size_is_in_range(n: Int) {
+pub proof fn size_is_in_range(n: Int) {
   require 0 <= n < limb * limb
 
   claim if n == 0 { size_to_float(n) == 0.0 } else { is_scale(size_to_float(n)) }
@@ -240,8 +240,8 @@ proof fn limbs_are_in_range(high: Int, low: Int) {
   claim if high + low == 0 { join_limbs(high, low) == 0.0 } else { is_scale(join_limbs(high, low)) }
 }
 
-proof fn sizes_multiply(m: Int, n: Int) {
-  require 0 <= m < 1 << 40, 0 <= n < 1 << 40
+pub proof fn sizes_multiply(m: Int, n: Int) {
+  require 0 <= m < 1 << 41, 0 <= n < 1 << 41
 
   claim is_near(size_to_float(m * n), F64(m) * F64(n) / units_in_one, 1e-15 * size_to_float(m * n))
 }
