@@ -34,8 +34,7 @@ pub fn Matrix.search(self, query: [F16], measure: Measure, count: Int) -> List<M
     :distance => @distances(query)
   }
 
-  rows = @rank(find_contenders(estimates, measure, count), query, measure)
-  rows.first_items(count).map(row => Match { row, estimate: estimates[row] })
+  @best_rows(estimates, query, measure, count).map(row => Match { row, estimate: estimates[row] })
 }
 
 fn Matrix.cosines(self, query: [F16]) -> List<Estimate>
@@ -62,22 +61,52 @@ fn Matrix.distances(self, query: [F16]) -> List<Estimate>
   estimates
 }
 
-// Returns the rows that may be among the `count` best. Any other is surely worse than that many.
-fn find_contenders(estimates: [Estimate], measure: Measure, count: Int) -> List<Size> {
-  cutoff = find_cutoff(estimates, measure, count)
-  var rows = List<Size>()
-  for row, estimate in estimates {
-    if measure.ranks(estimate) and measure.at_best(estimate) >= cutoff { rows.push(row) }
+// Returns the numbers of the `count` best rows, best first.
+fn Matrix.best_rows(
+  self,
+  estimates: [Estimate],
+  query: [F16],
+  measure: Measure,
+  count: Int,
+) -> List<Size> {
+  require estimates.size == @rows, query.size == @columns, count >= 0
+
+  spec merit_of = @true_merits(query, measure)
+  claim result.size <= count, is_in_order(merit_of, result)
+  claim every row in result { row < @rows and measure.ranks(estimates[row]) }
+  claim if are_sound(estimates, measure, merit_of) {
+    leaves_out_worse(result, estimates, measure, merit_of, count)
   }
 
-  rows
+  cutoff = find_cutoff(estimates, measure, count)
+  contenders = find_contenders(estimates, measure, cutoff)
+  ranked = @rank(contenders, query, measure)
+  prove if are_sound(estimates, measure, merit_of) {
+    leaves_out_worse(ranked[..min(count, ranked.size)], estimates, measure, merit_of, count)
+  } by {
+    first_rows_are_best(contenders, ranked, estimates, measure, merit_of, cutoff, count)
+  }
+
+  copy ranked.first_items(count)
 }
 
-// Returns the highest score that `count` rows are sure to reach, or that all are if there are
-// fewer.
+// Returns the highest score that `count` rows are sure to reach. A row that can't reach it is worse
+// than all of those.
 fn find_cutoff(estimates: [Estimate], measure: Measure, count: Int) -> F64 {
+  claim if have_ranges(estimates, measure) { is_cutoff(result, estimates, measure, count) }
+
   var highest = Heap<F64>()
-  for estimate in estimates {
+  for row, estimate in estimates {
+    invariant highest.size <= row
+    invariant if have_ranges(estimates, measure) {
+      is_heap(highest.items(), is_lower) and every x in highest.items() { not x.is_nan() }
+    }
+
+    invariant every x: F64 {
+      highest.items().count(y => y >= x)
+        <= estimates[..row].count(each => measure.is_sure_of(each, x))
+    }
+
     if not measure.ranks(estimate) { continue }
 
     score = measure.at_worst(estimate)
@@ -88,7 +117,30 @@ fn find_cutoff(estimates: [Estimate], measure: Measure, count: Int) -> F64 {
     }
   }
 
+  if highest.size < count { return -F64.infinity() }
   highest.peek() else F64.infinity()
+}
+
+// Returns the rows whose scores may reach the cutoff.
+fn find_contenders(estimates: [Estimate], measure: Measure, cutoff: F64) -> List<Size> {
+  claim are_contenders(result, estimates, measure, cutoff)
+  claim if have_ranges(estimates, measure) {
+    count_sure(result, estimates, measure, cutoff)
+      == estimates.count(each => measure.is_sure_of(each, cutoff))
+  }
+
+  var rows = List<Size>()
+  for row, estimate in estimates {
+    invariant are_contenders(rows, estimates[..row], measure, cutoff)
+    invariant if have_ranges(estimates, measure) {
+      count_sure(rows, estimates, measure, cutoff)
+        == estimates[..row].count(each => measure.is_sure_of(each, cutoff))
+    }
+
+    if measure.ranks(estimate) and measure.at_best(estimate) >= cutoff { rows.push(row) }
+  }
+
+  rows
 }
 
 fn is_lower(a: F64, b: F64) -> Bool { a < b }
@@ -96,6 +148,9 @@ fn is_lower(a: F64, b: F64) -> Bool { a < b }
 // Sorts some rows by their exact scores, best first.
 fn Matrix.rank(self, rows: [Size], query: [F16], measure: Measure) -> List<Size> {
   require query.size == @columns
+  proved require is_rising(rows) and every row in rows { row < @rows }
+
+  claim is_permutation(result, rows), is_in_order(@true_merits(query, measure), result)
 
   var contenders =
     parallel.map(rows, row => Contender { row, merit: measure.merit(@row(row), query) })
@@ -126,6 +181,8 @@ fn Measure.score(self, estimate: Estimate) -> F64 {
 
 fn Measure.merit(self, row: [F16], query: [F16]) -> Integer {
   require row.size == query.size
+
+  claim result.value() == @true_merit(row, query)
 
   match self {
     :dot_product => merits.by_dot_product(row, query)
