@@ -11,6 +11,7 @@ import ./internal/exact
 import ./internal/kernel
 import ./internal/merits
 import ./proofs/block_error { are_finite }
+import ./proofs/cosine_error { have_cosine, true_cosine }
 import ./proofs/difference_error
 import ./proofs/difference_model
 import ./proofs/every_half
@@ -152,14 +153,18 @@ pub fn cosine(a: [F16], b: [F16]) -> Estimate fails SizeMismatch | NotFinite | Z
   claim if fails SizeMismatch { left, right } { left == a.size and right == b.size }
   claim succeeds == (a.size == b.size and modeled_cosine(a, b).value.is_finite())
   claim if succeeds { identical(result, modeled_cosine(a, b)) }
-  tested claim succeeds
-    == (are_finite(a, b) and not a.all(exact.is_zero) and not b.all(exact.is_zero))
-  tested claim if fails NotFinite { index } { is_first_bad(index, a, b) }
+  claim if succeeds and givens.hold() { are_finite(a, b) }
+  claim if is_sharply_covered(a.size) { succeeds == have_cosine(a, b) }
+  claim if is_sharply_covered(a.size) and succeeds { is_true_cosine(result, a, b) }
+  claim if fails NotFinite { index } { is_first_bad(index, a, b) }
+  claim if is_sharply_covered(a.size) and fails ZeroVector { which } { is_first_zero(which, a, b) }
+  tested claim succeeds == have_cosine(a, b)
   tested claim if fails ZeroVector { which } { is_first_zero(which, a, b) }
   tested claim if succeeds { is_cosine_of(result, a, b) }
 
   if a.size != b.size { fail SizeMismatch { left: a.size, right: b.size } }
 
+  proof cosine_is_right(a, b)
   (a_squares, b_squares) = (kernel.sum_squares(a, a.size), kernel.sum_squares(b, b.size))
   estimate = cosine_from(kernel.sum_products(a, b, a.size).total, a_squares, b_squares)
   if estimate.value.is_finite() { return estimate }
@@ -452,9 +457,17 @@ spec fn is_sharp(estimate: Estimate, answer: F64, scale: F64) -> Bool {
 // What the proofs about accuracy need. The tested claims say the same without it.
 spec fn is_covered(size: Int) -> Bool { givens.hold() and size <= size_limit }
 
+spec fn is_sharply_covered(size: Int) -> Bool { givens.hold() and size <= sharp_size_limit }
+
 spec fn true_sums(a: [F16], b: [F16]) -> exact.Sums { tally.of_first(a, b, a.size).sums() }
 
 spec fn true_distance(a: [F16], b: [F16]) -> F64 { difference_error.true_total(a, b).sqrt() }
+
+spec fn is_true_cosine(estimate: Estimate, a: [F16], b: [F16]) -> Bool {
+  is_cosine(estimate, true_cosine(a, b))
+    and (not cosine_error.are_parallel(a, b)
+      or estimate.value == if true_order.dot(a, b) > 0 { 1.0 } else { -1.0 })
+}
 
 // These let a proof compare two calls, and reason about one without the kernel's code.
 spec fn modeled_dot(a: [F16], b: [F16]) -> Estimate {

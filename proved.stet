@@ -1,9 +1,16 @@
-// Rules that compare two calls. This file is only here for its proofs, and can't be imported.
+// Rules about two calls, or about vectors that are related. This file is only here for its proofs,
+// and can't be imported.
 
 import half { F16 }
 import ./half_dot { cosine, distance, dot, norm }
+import ./internal/exact
+import ./proofs/cosine_error { have_cosine }
 import ./proofs/difference_model
+import ./proofs/givens
 import ./proofs/model
+import ./proofs/tally
+import ./proofs/total_error { sharp_size_limit }
+import ./proofs/true_order
 
 spec fn with_zero(xs: [F16]) -> [F16] { xs + [F16.from_bits(0)] }
 
@@ -44,6 +51,47 @@ pub proof fn odd_distance_is_as_if_padded(a: [F16], b: [F16]) {
   claim if distance(a, b) returns found { identical(distance(with_zero(a), with_zero(b)), found) }
 
   difference_blocks_ignore_zero(a, b, difference_model.count_blocks(a.size))
+}
+
+// Says that `b` is `a` times the fraction p / q.
+spec fn is_multiple(a: [F16], b: [F16], p: Int, q: Int) -> Bool {
+  a.size == b.size
+    and q > 0
+    and every i in 0..a.size { q * exact.units(b[i]) == p * exact.units(a[i]) }
+}
+
+pub proof fn multiples_have_unit_cosine(a: [F16], b: [F16], p: Int, q: Int) {
+  require givens.hold(), a.size <= sharp_size_limit, have_cosine(a, b), is_multiple(a, b, p, q)
+
+  claim cosine(a, b).value == if p > 0 { 1.0 } else { -1.0 }
+
+  sums_are_multiples(a, b, p, q, a.size)
+  true_order.dot_is_in_range(a, b)
+  true_order.dot_is_in_range(b, a)
+  multiples_are_parallel(true_order.dot(a, b), true_order.dot(a, a), true_order.dot(b, b), p, q)
+}
+
+proof fn sums_are_multiples(a: [F16], b: [F16], p: Int, q: Int, count: Int) {
+  require is_multiple(a, b, p, q), 0 <= count <= a.size
+
+  spec both = tally.of_first(a, b, count).total
+  claim q * both == p * tally.of_first(a, a, count).total
+  claim q * tally.of_first(b, b, count).total == p * both
+
+  if count > 0 {
+    sums_are_multiples(a, b, p, q, count - 1)
+    (x, y) = (exact.units(a[count - 1]), exact.units(b[count - 1]))
+    prove q * y == p * x
+    prove q * (x * y) == p * (x * x) and q * (y * y) == p * (x * y)
+  }
+}
+
+proof fn multiples_are_parallel(both: Int, left: Int, right: Int, p: Int, q: Int) {
+  require q > 0, left > 0, right > 0, q * both == p * left, q * right == p * both
+
+  claim both * both == left * right, (both > 0) == (p > 0)
+
+  prove q * (both * both) == q * (left * right)
 }
 
 proof fn blocks_ignore_zero(a: [F16], b: [F16], count: Int) {

@@ -124,6 +124,50 @@ proof fn roots_are_near(found: F64, squares: F64) {
   }
 }
 
+proof fn cosine_is_right(a: [F16], b: [F16]) {
+  require a.size == b.size
+
+  spec estimate = modeled_cosine(a, b)
+  claim if givens.hold() and estimate.value.is_finite() { are_finite(a, b) }
+  claim if is_sharply_covered(a.size) and are_finite(a, b) {
+    estimate.value.is_finite() == have_cosine(a, b)
+      and (model.totals(a, a).total() == 0.0) == a.all(exact.is_zero)
+  }
+
+  claim if is_sharply_covered(a.size) and have_cosine(a, b) {
+    is_true_cosine(estimate, a, b) and cosine_error.is_unit(true_cosine(a, b))
+  }
+
+  not_finite.spoils_total(a, b)
+  cosine_needs_numbers(
+    model.totals(a, b).total(),
+    model.totals(a, a).total(),
+    model.totals(b, b).total(),
+  )
+  if is_sharply_covered(a.size) and are_finite(a, b) {
+    cosine_error.squares_are_near(a)
+    cosine_error.squares_are_near(b)
+    if have_cosine(a, b) {
+      cosine_error.cosine_is_near(a, b)
+      cosine_is_rounded(cosine_error.found_cosine(a, b), true_cosine(a, b))
+    }
+  }
+}
+
+proof fn cosine_needs_numbers(products: F64, a_squares: F64, b_squares: F64) {
+  claim if cosine_from(products, a_squares, b_squares).value.is_finite() {
+    products.is_finite() and a_squares != 0.0 and b_squares != 0.0
+  }
+}
+
+proof fn cosine_is_rounded(found: F64, cosine: F64) {
+  require cosine_error.is_unit(cosine), found.abs() <= 2.0, is_near(found, cosine, 2e-9)
+
+  claim is_cosine(Estimate { value: F32(found), bound: bound_for(1.0) }, cosine)
+  claim if cosine >= 0.999999995 { F32(found) == 1.0 }
+  claim if cosine <= -0.999999995 { F32(found) == -1.0 }
+}
+
 proof fn distance_is_right(a: [F16], b: [F16]) {
   require a.size == b.size
 
