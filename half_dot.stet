@@ -23,7 +23,7 @@ import ./proofs/tally
 import ./proofs/total_error { sharp_size_limit, size_limit }
 import ./proofs/true_order
 
-part search, proofs/estimates, proofs/selection
+part search, proofs/estimates, proofs/ranges, proofs/selection
 
 // The largest relative error of rounding a number to an F32, which is 2^-24.
 pub const unit_roundoff: F32 = 1.0 / 16_777_216.0

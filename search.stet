@@ -26,6 +26,34 @@ type Contender { row: Size, merit: Integer }
 // and ZeroVector are about the query.
 pub fn Matrix.search(self, query: [F16], measure: Measure, count: Int) -> List<Match>
     fails NegativeCount | SizeMismatch | NotFinite | ZeroVector | RowNotFinite {
+  spec is_sized = count >= 0 and query.size == @columns
+  spec is_finite = is_sized and query.all(exact.is_finite)
+  spec is_directionless = measure == :cosine and query.all(exact.is_zero)
+  claim never panics
+  claim (fails NegativeCount) == (count < 0)
+  claim if fails NegativeCount(refused) { refused.count == count }
+  claim (fails SizeMismatch) == (count >= 0 and not is_sized)
+  claim if fails SizeMismatch { left, right } { left == @columns and right == query.size }
+  claim (fails NotFinite) == (is_sized and not is_finite)
+  claim if fails NotFinite { index } { is_first_bad(index, query, query) }
+  claim if fails ZeroVector { which } { which == :query }
+  claim if is_sharply_covered(@columns) {
+    (fails ZeroVector) == (is_finite and is_directionless)
+      and succeeds == (is_finite and not is_directionless and @entries.all(exact.is_finite))
+  }
+
+  claim if is_sharply_covered(@columns) and fails RowNotFinite { row, column } {
+    @is_first_bad(row, column)
+  }
+
+  claim if succeeds {
+    every hit in result {
+      hit.row < @rows and measure.gives(hit.estimate, @row(hit.row), query)
+    }
+  }
+
+  claim if is_sharply_covered(@columns) and succeeds { @are_best(result, query, measure, count) }
+
   if count < 0 { fail NegativeCount { count } }
 
   estimates = match measure {
@@ -34,13 +62,28 @@ pub fn Matrix.search(self, query: [F16], measure: Measure, count: Int) -> List<M
     :distance => @distances(query)
   }
 
-  @best_rows(estimates, query, measure, count).map(row => Match { row, estimate: estimates[row] })
+  rows = @best_rows(estimates, query, measure, count)
+  found = rows.map(row => Match { row, estimate: estimates[row] })
+  prove if is_sharply_covered(@columns) { @are_best(found, query, measure, count) } by {
+    estimates_are_sound(self, query, measure, estimates)
+    matches_are_best(self, query, measure, estimates, rows, found, count)
+  }
+
+  found
 }
 
+// Returns each row's cosine with the query, exactly as `cosine` would, or else `no_cosine`.
 fn Matrix.cosines(self, query: [F16]) -> List<Estimate>
     fails SizeMismatch | NotFinite | ZeroVector | RowNotFinite {
+  claim never panics
+  claim if succeeds { @are_modeled(result, query, :cosine) }
+
   @refuse_bad_query(query)
   query_squares = kernel.sum_squares(query, @columns)
+  prove if is_sharply_covered(@columns) { (query_squares == 0.0) == query.all(exact.is_zero) } by {
+    cosine_error.squares_are_near(query)
+  }
+
   if query_squares == 0.0 { fail ZeroVector { which: :query } }
 
   estimates = @map_rows(rest => {
@@ -49,14 +92,20 @@ fn Matrix.cosines(self, query: [F16]) -> List<Estimate>
     if squares == 0.0 { no_cosine } else { cosine_from(products, squares, query_squares) }
   })
 
+  proof bad_estimates_show(self, query, :cosine, estimates)
   @refuse_bad_rows(estimates)
   estimates
 }
 
+// Returns each row's distance from the query, exactly as `distance` would.
 fn Matrix.distances(self, query: [F16]) -> List<Estimate>
     fails SizeMismatch | NotFinite | RowNotFinite {
+  claim never panics
+  claim if succeeds { @are_modeled(result, query, :distance) }
+
   @refuse_bad_query(query)
   estimates = @map_rows(rest => norm_from(differences.sum_squares(rest, query, @columns)))
+  proof bad_estimates_show(self, query, :distance, estimates)
   @refuse_bad_rows(estimates)
   estimates
 }
@@ -188,5 +237,49 @@ fn Measure.merit(self, row: [F16], query: [F16]) -> Integer {
     :dot_product => merits.by_dot_product(row, query)
     :cosine => merits.by_cosine(row, query)
     :distance => merits.by_distance(row, query)
+  }
+}
+
+// Says that the call for one vector gives just this estimate.
+spec fn Measure.gives(self, estimate: Estimate, row: [F16], query: [F16]) -> Bool {
+  match self {
+    :dot_product => dot(row, query) returns alone and identical(estimate, alone)
+    :cosine => cosine(row, query) returns alone and identical(estimate, alone)
+    :distance => distance(row, query) returns alone and identical(estimate, alone)
+  }
+}
+
+// Says that each match is ahead of the next ones. Any other row is one that cosine passes over, or
+// there's no room for it and all the matches are ahead of it.
+spec fn Matrix.are_best(self, found: [Match], query: [F16], measure: Measure, count: Int) -> Bool {
+  found.size <= count
+    and (every hit in found { @competes(hit.row, measure) })
+    and (every i in 0..found.size {
+      every j in 0..i { @is_ahead(found[j].row, found[i].row, query, measure) }
+    })
+    and every row in 0..@rows {
+      if @competes(row, measure) and not any hit in found { hit.row == row } {
+        found.size == count and every hit in found { @is_ahead(hit.row, row, query, measure) }
+      }
+    }
+}
+
+spec fn Matrix.competes(self, row: Int, measure: Measure) -> Bool {
+  0 <= row < @rows and not (measure == :cosine and @row(row).all(exact.is_zero))
+}
+
+spec fn Matrix.is_ahead(self, a: Int, b: Int, query: [F16], measure: Measure) -> Bool {
+  0 <= a < @rows
+    and 0 <= b < @rows
+    and (measure.prefers(@row(a), @row(b), query)
+      or (a < b and not measure.prefers(@row(b), @row(a), query)))
+}
+
+// Says that the exact real score of `a` is better than that of `b`.
+spec fn Measure.prefers(self, a: [F16], b: [F16], query: [F16]) -> Bool {
+  match self {
+    :dot_product => true_order.dot(a, query) > true_order.dot(b, query)
+    :cosine => true_order.has_larger_cosine(a, b, query)
+    :distance => true_order.is_nearer(a, b, query)
   }
 }

@@ -46,7 +46,7 @@ const limb = 1 << 60
 const units_in_one = 281_474_976_710_656.0  // 2^48
 
 // This is within a few parts in 10^16 of n × 2^-48. The prover only converts 64 bits at a time.
-spec fn to_float(n: Int) -> F64 {
+pub spec fn to_float(n: Int) -> F64 {
   if n < 0 { -size_to_float(-n) } else { size_to_float(n) }
 }
 
