@@ -81,7 +81,6 @@ proof fn sums_are_multiples(a: [F16], b: [F16], p: Int, q: Int, count: Int) {
   if count > 0 {
     sums_are_multiples(a, b, p, q, count - 1)
     (x, y) = (exact.units(a[count - 1]), exact.units(b[count - 1]))
-    prove q * y == p * x
     prove q * (x * y) == p * (x * x) and q * (y * y) == p * (x * y)
   }
 }
@@ -90,8 +89,6 @@ proof fn multiples_are_parallel(both: Int, left: Int, right: Int, p: Int, q: Int
   require q > 0, left > 0, right > 0, q * both == p * left, q * right == p * both
 
   claim both * both == left * right, (both > 0) == (p > 0)
-
-  prove q * (both * both) == q * (left * right)
 }
 
 proof fn blocks_ignore_zero(a: [F16], b: [F16], count: Int) {
@@ -148,7 +145,6 @@ proof fn difference_blocks_ignore_zero(a: [F16], b: [F16], count: Int) {
     } else {
       // The zero is in another block.
       prove difference_model.block(with_zero(a), count - 1) == xs
-      prove difference_model.block(with_zero(b), count - 1) == ys
     }
   }
 }

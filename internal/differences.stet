@@ -29,11 +29,8 @@ pub simd fn sum_squares(a: [F16], b: [F16], size: Size) -> F64 {
   var total = 0.0
   spec var count = 0
   for start in 0..size by block_size {
-    invariant start == count * block_size
     invariant identical(total, model.blocks(a[..size], b[..size], count))
 
-    prove model.block(a[..size], count) == a[start..min(start + block_size, size)]
-    prove model.block(b[..size], count) == b[start..min(start + block_size, size)]
     spec count += 1
     total += sum_block(a, b, start, min(start + block_size, size))
   }
@@ -63,10 +60,6 @@ inline fn sum_block(a: [F16], b: [F16], start: Size, end: Size) -> F64 {
 
   if at < end {
     add_squares(edit lanes, kernel.load_last_row(a, at, end), kernel.load_last_row(b, at, end))
-  }
-
-  prove every k in 0..lane_count {
-    identical(lanes[k], model.lane(xs, ys, k, (xs.size + 15) / 16))
   }
 
   var total = 0.0

@@ -70,8 +70,6 @@ fn sum_products(a: [F16], b: [F16]) -> Integer {
 
   var total = Integer.from_int(0)
   for start in 0..a.size by block_size {
-    invariant total.value() == tally.of_first(a, b, min(start, a.size)).total
-
     end = min(start + block_size, a.size)
     proof block_follows(a, b, start, end, end - start)
     total = total.add(Integer.from_i128(sum_block(a[start..end], b[start..end])))
@@ -145,8 +143,8 @@ proof fn shift_splits(product: Int, shift: Int) {
   require product.abs() < 1 << 22, 0 <= shift <= 60
 
   spec part = product << (shift & 31)
-  claim part.abs() < 1 << 53 by { cases shift }
-  claim product << shift == if shift >= 32 { part * (1 << 32) } else { part } by { cases shift }
+  claim part.abs() < 1 << 53
+  claim product << shift == if shift >= 32 { part * (1 << 32) } else { part }
 }
 
 proof fn block_follows(a: [F16], b: [F16], start: Int, end: Int, count: Int) {

@@ -45,8 +45,6 @@ pub proof fn cosine_is_near(a: [F16], b: [F16]) {
   squares_are_near(a)
   squares_are_near(b)
   products.factor_is_in_range(left)
-  products.factor_is_in_range(right)
-  tally.size_is_in_range(both.magnitude)
   size_is_under_norms(both.magnitude, left, right)
   (x, y) = (size_to_float(left), size_to_float(right))
   (found_x, found_y) = (model.totals(a, a).total(), model.totals(b, b).total())
@@ -77,7 +75,8 @@ pub proof fn cosines_keep_order(a: [F16], b: [F16], query: [F16]) {
   sums_are_factors(b, query)
   (x, m, y, n, q) = (dot(a, query), dot(a, a), dot(b, query), dot(b, b), dot(query, query))
   cosine_has_sign(x, m, q)
-  cosine_has_sign(y, n, q)
+
+  // If the signs are the same, the squares decide, in opposite ways for the two signs.
   if x > 0 {
     prove y > 0 and x * x * n <= y * y * m
     sizes_keep_order(x, m, y, n, q)
@@ -107,7 +106,6 @@ pub proof fn squares_are_near(xs: [F16]) {
   total_error.totals_are_near(xs, xs)
   cauchy_schwarz(xs, xs, xs.size)
   true_order.dot_is_in_range(xs, xs)
-  tally.size_is_in_range(dot(xs, xs))
   zero_stays_zero(found, wanted)
 }
 
@@ -181,8 +179,6 @@ proof fn one_more_product(m: Int, a: Int, b: Int, p: Int, x: Int, y: Int) {
 
   claim (m + p) * (m + p) <= (a + x) * (b + y)
 
-  prove (m * p) * (m * p) <= (a * y) * (b * x)
-
   mean_is_larger(m * p, a * y, b * x)
 }
 
@@ -190,9 +186,6 @@ proof fn mean_is_larger(root: Int, x: Int, y: Int) {
   require root >= 0, x >= 0, y >= 0, root * root <= x * y
 
   claim 2 * root <= x + y
-
-  prove (x - y) * (x - y) >= 0
-  prove (2 * root) * (2 * root) <= (x + y) * (x + y)
 }
 
 proof fn size_is_under_norms(size: Int, left: Int, right: Int) {
@@ -205,12 +198,7 @@ proof fn size_is_under_norms(size: Int, left: Int, right: Int) {
   claim is_norms(both), size_to_float(size) <= both * 1.000000002
 
   products.factor_is_in_range(1)
-  products.factor_is_in_range(left)
-  products.factor_is_in_range(right)
-  tally.size_is_in_range(size)
-  norms_are_in_range(size_to_float(left), size_to_float(right))
   if size > 0 {
-    products.factor_is_in_range(size)
     products.keep_order(1, size, size, 1, left, right)
     factor_cancels(
       size_to_float(1),
@@ -223,12 +211,6 @@ proof fn size_is_under_norms(size: Int, left: Int, right: Int) {
   }
 }
 
-proof fn norms_are_in_range(x: F64, y: F64) {
-  require is_float_factor(x), is_float_factor(y)
-
-  claim is_norms(norms(x, y))
-}
-
 proof fn factor_cancels(one: F64, a: F64, b: F64, c: F64, d: F64) {
   require is_float_factor(one),
     is_float_factor(a),
@@ -238,8 +220,6 @@ proof fn factor_cancels(one: F64, a: F64, b: F64, c: F64, d: F64) {
   require one * (a * b) <= one * (c * d) * 1.000000002
 
   claim a * b <= c * d * 1.0000000021
-
-  prove 8e-30 <= a * b <= 2e38 and 8e-30 <= c * d <= 2e38
 
   product_cancels(one, a * b, c * d)
 }
@@ -271,8 +251,6 @@ proof fn root_is_over(size: F64, x: F64, y: F64) {
     x * y <= size * size * 1.0000000021
 
   claim quotient(size, x, y) >= 0.999999995
-
-  prove norms(x, y) <= size * 1.000000002
 }
 
 proof fn parallel_is_unit(total: Int, left: Int, right: Int) {
@@ -285,12 +263,6 @@ proof fn parallel_is_unit(total: Int, left: Int, right: Int) {
   claim if total > 0 { cosine >= 0.999999995 } else { cosine <= -0.999999995 }
 
   size = total.abs()
-  prove size * size == left * right >= 1
-  cosine_has_sign(total, left, right)
-  products.factor_is_in_range(1)
-  products.factor_is_in_range(size)
-  products.factor_is_in_range(left)
-  products.factor_is_in_range(right)
   products.keep_order(1, left, right, 1, size, size)
   factor_cancels(
     size_to_float(1),
@@ -311,7 +283,6 @@ proof fn norms_are_near(found_x: F64, found_y: F64, x: F64, y: F64) {
 
   root_is_near(found_x, x)
   root_is_near(found_y, y)
-  roots_multiply(found_x.sqrt(), found_y.sqrt(), x.sqrt(), y.sqrt())
 }
 
 spec fn is_root(x: F64) -> Bool { 5e-8 <= x <= 4e9 }
@@ -320,20 +291,6 @@ proof fn root_is_near(found: F64, x: F64) {
   require is_float_factor(x), found.abs() <= 1e23, is_near(found, x, 5.8e-10 * x)
 
   claim is_root(found.sqrt()), is_root(x.sqrt()), is_within(found.sqrt(), x.sqrt(), 1.0000000004)
-
-  prove 2.9e-15 <= found <= 1.1e19
-  prove is_within(found, x, 1.0000000006)
-}
-
-proof fn roots_multiply(a: F64, b: F64, x: F64, y: F64) {
-  require is_root(a),
-    is_root(b),
-    is_root(x),
-    is_root(y),
-    is_within(a, x, 1.0000000004),
-    is_within(b, y, 1.0000000004)
-
-  claim is_norms(a * b), is_within(a * b, x * y, 1.0000000009)
 }
 
 proof fn quotient_is_near(found: F64, found_norms: F64, total: F64, magnitude: F64, both: F64) {
@@ -347,9 +304,6 @@ proof fn quotient_is_near(found: F64, found_norms: F64, total: F64, magnitude: F
     is_unit(total / both),
     (found / found_norms).abs() <= 2.0,
     is_near(found / found_norms, total / both, 1.8e-9)
-
-  prove total.abs() <= both * 1.000000004
-  prove is_near(found, total, 6e-10 * both)
 
   numerator_is_near(found, total, both)
   divisor_is_near(found, found_norms, both)
@@ -373,7 +327,7 @@ proof fn divisor_is_near(found: F64, found_norms: F64, both: F64) {
     found.abs() <= both * 1.00000001
 
   claim (found / both).abs() <= 2.0, (found / found_norms).abs() <= 2.0
-  claim is_near(found / found_norms, found / both, 1e-9) by { cases found >= 0.0 }
+  claim is_near(found / found_norms, found / both, 1e-9)
 }
 
 proof fn errors_add_up(x: F64, y: F64, z: F64) {
@@ -396,16 +350,6 @@ proof fn cosine_has_sign(total: Int, left: Int, right: Int) {
   claim size >= 0.0, (size == 0.0) == (total == 0)
 
   products.factor_is_in_range(left)
-  products.factor_is_in_range(right)
-  tally.size_is_in_range(total.abs())
-  norms_are_in_range(size_to_float(left), size_to_float(right))
-  quotient_has_sign(size_to_float(total.abs()), norms(size_to_float(left), size_to_float(right)))
-}
-
-proof fn quotient_has_sign(size: F64, both: F64) {
-  require tally.is_size(size), is_norms(both)
-
-  claim size / both >= 0.0, (size / both == 0.0) == (size == 0.0)
 }
 
 proof fn sizes_keep_order(x: Int, m: Int, y: Int, n: Int, q: Int) {
@@ -418,11 +362,6 @@ proof fn sizes_keep_order(x: Int, m: Int, y: Int, n: Int, q: Int) {
 
   claim size_cosine(x, m, q) <= size_cosine(y, n, q) * 1.000000003
 
-  products.factor_is_in_range(x)
-  products.factor_is_in_range(m)
-  products.factor_is_in_range(y)
-  products.factor_is_in_range(n)
-  products.factor_is_in_range(q)
   products.keep_order(n, x, x, m, y, y)
   (a, b, c, d) = (size_to_float(x), size_to_float(m), size_to_float(y), size_to_float(n))
   roots_keep_order(a, b, c, d)

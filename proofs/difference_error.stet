@@ -102,9 +102,7 @@ proof fn blocks_are_close(a: [F16], b: [F16], count: Int) {
     block_steps + count,
   )
 
-  if count == 0 {
-    zero_is_close(block_steps)
-  } else {
+  if count > 0 {
     (xs, ys) = (model.block(a, count - 1), model.block(b, count - 1))
     rows = (xs.size + 15) / 16
     blocks_are_close(a, b, count - 1)
@@ -134,9 +132,7 @@ proof fn lanes_are_close(a: [F16], b: [F16], count: Int) {
   )
   claim true_lanes(a, b, count, rows) <= count * block_size * square_limit
 
-  if count == 0 {
-    zero_is_close(square_steps + rows)
-  } else {
+  if count > 0 {
     lanes_are_close(a, b, count - 1)
     lane_is_close(a, b, count - 1, rows)
     sum_is_close(
@@ -155,9 +151,7 @@ proof fn lane_is_close(a: [F16], b: [F16], k: Int, rows: Int) {
 
   claim is_close(model.lane(a, b, k, rows), true_lane(a, b, k, rows), square_steps + rows)
 
-  if rows == 0 {
-    zero_is_close(square_steps)
-  } else {
+  if rows > 0 {
     (x, y) = (entry(a, 16 * (rows - 1) + k), entry(b, 16 * (rows - 1) + k))
     lane_is_close(a, b, k, rows - 1)
     square_is_close(x, y)
@@ -180,12 +174,8 @@ proof fn lanes_have_all(a: [F16], b: [F16], rows: Int) {
   if rows > 0 {
     lanes_have_all(a, b, rows - 1)
     row_follows(a, b, rows - 1, 16)
-  } else {
-    no_rows_are_zero(a, b, 16)
   }
 }
-
-proof fn no_rows_are_zero(a: [F16], b: [F16], count: Int) { claim true_lanes(a, b, count, 0) == 0 }
 
 proof fn row_follows(a: [F16], b: [F16], row: Int, count: Int) {
   require 0 <= row, 0 <= count
@@ -217,8 +207,6 @@ proof fn zero_is_close(steps: Int) {
   require 0 <= steps <= step_limit
 
   claim is_close(0.0, 0, steps)
-
-  tally.size_is_in_range(0)
 }
 
 proof fn close_is_near(found: F64, total: Int, steps: Int) {
@@ -228,7 +216,6 @@ proof fn close_is_near(found: F64, total: Int, steps: Int) {
   claim is_size(wanted), (wanted == 0.0) == (total == 0)
   claim found.abs() <= 1e23, is_near(found, wanted, 5.8e-10 * wanted)
 
-  unfold is_close(found, total, steps)
   tally.size_is_in_range(total)
 }
 
@@ -240,9 +227,6 @@ proof fn sum_is_close(x: F64, m: Int, steps: Int, y: F64, n: Int, fewer: Int) {
 
   claim is_close(x + y, m + n, steps + 1)
 
-  unfold is_close(x, m, steps)
-  unfold is_close(y, n, fewer)
-  unfold is_close(x + y, m + n, steps + 1)
   (a, b, sum) = (size_to_float(m), size_to_float(n), size_to_float(m + n))
   tally.sizes_add_up(m, n)
   offs_add_up(a, b, sum, steps, fewer)
@@ -278,13 +262,10 @@ proof fn square_is_close(x: F16, y: F16) {
   halves_are_apart(x, y)
   (m, n) = (exact.units(x), exact.units(y))
   (difference, size) = (F64(x.to_f32()) - F64(y.to_f32()), (m - n).abs())
-  prove square(x, y) == size * size
   if m == n {
-    prove x.to_f32() == y.to_f32()
     prove identical(difference * difference, 0.0)
     zero_is_close(square_steps)
   } else {
-    unfold is_close(difference * difference, size * size, square_steps)
     units_subtract(F64(x.to_f32()), F64(y.to_f32()), m, n)
     tally.sizes_multiply(size, size)
     tally.size_is_in_range(size * size)
@@ -322,10 +303,7 @@ proof fn units_square(difference: F64, size: F64, wanted: F64) {
   require is_near(difference.abs() * 16_777_216.0, size, 1e-12 * size)
   require is_near(wanted, size * size / 281_474_976_710_656.0, 1e-15 * wanted)
 
-  claim is_near(difference * difference, wanted, off(square_steps, wanted)) by {
-    prove 5e-8 <= difference.abs()
-    cases difference >= 0.0
-  }
+  claim is_near(difference * difference, wanted, off(square_steps, wanted))
 
   claim 0.0 <= difference * difference <= 1e23
 }

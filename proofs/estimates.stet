@@ -194,11 +194,7 @@ proof fn differences_are_positive(a: [F16], b: [F16], count: Int) {
   claim (difference_error.of_first(a, b, count) == 0)
     == every i in 0..count { exact.units(a[i]) == exact.units(b[i]) }
 
-  if count > 0 {
-    differences_are_positive(a, b, count - 1)
-    every_half.value_of(a[count - 1])
-    every_half.value_of(b[count - 1])
-  }
+  if count > 0 { differences_are_positive(a, b, count - 1) }
 }
 
 // Says that the estimates that aren't finite are just those of the rows that aren't.

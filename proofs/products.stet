@@ -15,8 +15,6 @@ pub proof fn factor_is_in_range(n: Int) {
   require is_factor(n)
 
   claim is_float_factor(size_to_float(n))
-
-  unfold size_to_float(n)
 }
 
 pub spec fn product_of(x: Int, y: Int, z: Int) -> F64 {
@@ -88,12 +86,9 @@ proof fn wides_add_up(m: Int, n: Int, bits: Int) {
     zero_adds_nothing(wide(m), wide(n), bits)
   } else {
     (a, b, c, d) = (m / 2, m - m / 2, n / 2, n - n / 2)
-    halves_add_up(m)
     halves_add_up(n)
     wides_add_up(a, d, bits - 1)
     wides_add_up(b, c, bits - 1)
-    prove identical(wide(m + n), wide(a + d) + wide(b + c))
-      or identical(wide(m + n), wide(b + c) + wide(a + d))
     halves_regroup(wide(a), wide(b), wide(c), wide(d), wide(m), wide(n))
     sum_is_within(
       wide(a + d),
@@ -123,8 +118,6 @@ proof fn halves_add_up(n: Int) {
   require n >= 1, wide(n) <= 1e58
 
   claim are_halves(wide(n / 2), wide(n - n / 2), wide(n))
-
-  if n > 1 { parts_are_smaller(wide(n / 2), wide(n - n / 2)) }
 }
 
 proof fn halves_regroup(a: F64, b: F64, c: F64, d: F64, x: F64, y: F64) {
@@ -173,7 +166,6 @@ proof fn wides_multiply(x: Int, y: Int, bits: Int) {
 
   claim is_close(wide(x * y), times(size_to_float(x), wide(y)), bits)
 
-  prove is_factor(x) by { cases bits }
   prove x * y <= 1 << 333
 
   if x == 1 {
@@ -207,12 +199,6 @@ proof fn one_is_close(x: F64, bits: Int) {
   require 4e-44 <= x <= 1e24, 0 <= bits <= 111
 
   claim is_close(x, times(size_to_float(1), x), bits)
-
-  prove is_within(size_to_float(1) * units_in_one, 1.0, 1.000000000000001) by {
-    unfold size_to_float(1)
-  }
-
-  prove is_within(x, times(size_to_float(1), x), 1.000000000001)
 }
 
 proof fn multiples_add_up(a: F64, b: F64, sum: F64, x: F64) {
@@ -260,12 +246,6 @@ proof fn product_is_near(x: Int, y: Int, z: Int) {
   claim x * y * z >= 1, is_wide(wide(x * y * z)), is_wide(product_of(x, y, z))
   claim is_within(wide(x * y * z), product_of(x, y, z), 1.0000000008)
 
-  prove 1 <= y * z <= 1 << 222
-  prove x * y * z == x * (y * z) >= 1
-
-  factor_is_in_range(x)
-  factor_is_in_range(y)
-  factor_is_in_range(z)
   (a, b, c) = (size_to_float(x), size_to_float(y), size_to_float(z))
   wides_multiply(z, 1, 111)
   first_is_near(c, wide(1), wide(z))
@@ -282,8 +262,6 @@ proof fn first_is_near(z: F64, start: F64, one: F64) {
   require is_close(one, times(z, start), 111)
 
   claim is_within(one * units_in_one * units_in_one, z, 1.00000000024), one <= 2e-10
-
-  prove is_within(one, times(z, start), 1.00000000023)
 }
 
 proof fn second_is_near(y: F64, z: F64, one: F64, two: F64) {

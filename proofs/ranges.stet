@@ -104,7 +104,6 @@ proof fn estimate_encloses(measure: Measure, row: [F16], query: [F16]) {
     }
     :distance => {
       distance_is_right(row, query)
-      difference_error.total_is_near(row, query)
       root_is_in_range(difference_error.true_total(row, query))
       distance_encloses(estimate, true_distance(row, query))
     }
@@ -242,7 +241,6 @@ proof fn roots_have_margin(near: F64, rest: F64, far: F64) {
 
   claim Measure.distance.may_be_in_order(-far.sqrt(), -near.sqrt())
 
-  prove near <= far * 1.000000000001
   prove near.sqrt() <= far.sqrt() * 1.00000000001
 }
 
@@ -338,6 +336,5 @@ proof fn matches_are_best(
     }
   } by {
     merits_agree(measure, matrix.row(a), matrix.row(b), query)
-    merits_agree(measure, matrix.row(b), matrix.row(a), query)
   }
 }

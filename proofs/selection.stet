@@ -125,17 +125,13 @@ proof fn first_rows_are_best(
   spec best = ranked[..min(count, ranked.size)]
   claim leaves_out_worse(best, estimates, measure, merit_of, count)
 
-  prove count_sure(ranked, estimates, measure, cutoff)
-    == count_sure(rows, estimates, measure, cutoff)
   prove every row in 0..estimates.size {
     if measure.ranks(estimates[row]) and not any found in best { found == row } {
       best.size == count and every found in best { is_ahead(merit_of, found, row) }
     }
   } by {
-    if measure.may_reach(estimates[row], cutoff) {
-      prove any found in ranked { found == row }
-    } else {
-      prove measure.has_range(estimates[row])
+    // A contender that's left out was sorted after all of the best.
+    if not measure.may_reach(estimates[row], cutoff) {
       sure_rows_beat(ranked, estimates, measure, merit_of, cutoff, count, row)
     }
   }
@@ -163,6 +159,7 @@ proof fn sure_rows_beat(
   if count > 0 {
     last = ranked[ranked.size - 1]
     if last < estimates.size and measure.is_sure_of(estimates[last], cutoff) {
+      // The last row beats this one, and all the others are ahead of the last.
       prove merit_of[row] < merit_of[last]
     } else {
       sure_rows_beat(ranked[..ranked.size - 1], estimates, measure, merit_of, cutoff, count, row)

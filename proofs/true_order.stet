@@ -51,10 +51,7 @@ proof fn zeros_have_no_products(a: [F16], b: [F16], count: Int) {
   claim squares >= 0, (squares == 0) == every i in 0..count { exact.is_zero(a[i]) }
   claim if squares == 0 { tally.of_first(a, b, count).total == 0 }
 
-  if count > 0 {
-    zeros_have_no_products(a, b, count - 1)
-    every_half.value_of(a[count - 1])
-  }
+  if count > 0 { zeros_have_no_products(a, b, count - 1) }
 }
 
 pub proof fn distance_merits_agree(a: [F16], b: [F16], query: [F16]) {
@@ -62,6 +59,7 @@ pub proof fn distance_merits_agree(a: [F16], b: [F16], query: [F16]) {
 
   claim (distance_merit(a, query) > distance_merit(b, query)) == is_nearer(a, b, query)
 
+  // Each squared distance is the query's squares less the row's merit.
   squares_expand(a, query, a.size)
   squares_expand(b, query, b.size)
 }
@@ -106,12 +104,8 @@ proof fn ratios_agree(x: Int, m: Int, y: Int, n: Int) {
 
   claim (ratio(x, m) > ratio(y, n)) == exceeds(x, m, y, n)
 
-  prove m * n <= 1 << 276
-
   quotients_agree(x * x, m, y * y, n, 1 << 276)
   quotients_agree(y * y, n, x * x, m, 1 << 276)
-  quotients_agree(x * x, m, 0, n, 1 << 276)
-  quotients_agree(y * y, n, 0, m, 1 << 276)
 }
 
 // Fractions that differ do so by at least 1 / (m × n), so rounding them down keeps them apart.
@@ -122,12 +116,4 @@ proof fn quotients_agree(p: Int, m: Int, q: Int, n: Int, scale: Int) {
 
   (left, right) = (p * scale / m, q * scale / n)
   prove left * m <= p * scale < (left + 1) * m
-  prove right * n <= q * scale < (right + 1) * n
-  prove left * m * n <= p * n * scale < (left + 1) * m * n
-  prove right * m * n <= q * m * scale < (right + 1) * m * n
-  if p * n > q * m {
-    prove p * n * scale >= q * m * scale + m * n
-  } else {
-    prove p * n * scale <= q * m * scale
-  }
 }
