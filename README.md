@@ -1,8 +1,8 @@
 # half_dot
-Dot products and Euclidean norms of half-float (`F16`) vectors, for similarity search and small
-models. Each answer is an `F32` with an error bound that doesn't loosen as the vectors get longer.
-Entries are loaded in pairs and added by fused multiply-add, with a compensation term for the
-rounding error of each addition.
+Dot products, norms, cosines and distances of half-float (`F16`) vectors, and a search for the best
+rows of a matrix. Each answer is an `F32` with an error bound that doesn't loosen as the vectors get
+longer. Entries are loaded in pairs and their products added by fused multiply-add, with a
+compensation term for the rounding error of each addition.
 
 Add it to a Stet project with `stet add PATH/TO/THIS/FOLDER local/half_dot`.
 
@@ -19,8 +19,14 @@ fn main() {
   Console.print("{half_dot.norm(query)}")  // 5 ± 5.9604645e-7
 
   entries = halves([1.0, 0.0, 0.0, 1.0, 1.0, 1.0])  // Three rows of two.
-  scores = Matrix.new(entries, 2).dots(query)
-  Console.print("{scores.map(score => score.value)}")  // [3, 4, 7]
+  matrix = Matrix.new(entries, 2)
+  Console.print("{matrix.dots(query).map(score => score.value)}")  // [3, 4, 7]
+
+  for hit in matrix.search(query, :cosine, 2) {
+    Console.print("row {hit.row}: {hit.estimate}")
+    // row 2: 0.9899494647979736 ± 1.1920929e-7
+    // row 1: 0.800000011920929 ± 1.1920929e-7
+  }
 }
 ```
 
@@ -30,50 +36,86 @@ For a demo of a search, run `stet build examples/search.stet -o tmp/search && tm
 |-|-|-|
 | `dot(a, b)` | An `Estimate { value, bound }` | `SizeMismatch`, or `NotFinite` for an infinity or a NaN |
 | `norm(xs)` | An `Estimate` | `NotFinite` |
+| `cosine(a, b)` | An `Estimate` from -1 to 1 | `SizeMismatch`, `NotFinite`, or `ZeroVector { which }`, which is `:first` or `:second` |
+| `distance(a, b)` | An `Estimate` of the Euclidean distance | `SizeMismatch` or `NotFinite` |
 | `Matrix.new(entries, columns)` | A view of rows that are stored one after another | `BadShape`, unless they make whole rows |
 | `matrix.dots(query)` | An `Estimate` for each row | `SizeMismatch`, `NotFinite` for the query, or `RowNotFinite` |
 | `matrix.norms()` | An `Estimate` for each row | `RowNotFinite` |
+| `matrix.search(query, measure, count)` | A `Match { row, estimate }` for each of the best rows | `NegativeCount`, `SizeMismatch`, `NotFinite`, `ZeroVector { which: :query }` or `RowNotFinite`, in that order |
 | `matrix.row(i)` | That row's entries | Nothing, but it panics if there's no such row |
+
+## Search
+The measure is `:dot_product`, `:cosine` or `:distance`. A search returns the `count` rows with the
+largest dot product or cosine, or the smallest distance, best first, or all the rows if there are
+fewer. By cosine it passes over rows of zeros, which stores use for deleted slots.
+
+The exact real scores decide, and of rows that tie, the lower row number comes first. So keep the
+order that you're given: estimates may be equal, or even slightly out of order, where the exact
+scores aren't. Every row gets an estimate, and those that the bounds can't rule out are then ranked
+in whole numbers.
 
 ## The bound
 The exact real answer is within `bound` of `value`. With unit roundoff u = 2⁻²⁴:
 
 - A dot product's bound is **2u × Σ|aᵢbᵢ|**.
 - A norm's bound is **2u × the norm**.
+- A distance's bound is **2u × the distance**.
+- A cosine's bound is always **2u**.
 
 The bound is itself computed in floating point, and is within 0.003% of that formula. The real
-error is at most 1.01u times the same quantity, which leaves ample room for that. The argument is at
-the top of internal/kernel.stet.
+error is at most 1.01u times the same quantity, or 1.05u for a cosine, which leaves ample room for
+that. The arguments are at the top of internal/kernel.stet and internal/differences.stet. Only past
+2⁴² entries could a distance's error be more, and it's then still inside the bound.
 
 An `Estimate` prints its value with up to 17 digits, so the printed range holds the exact answer too.
 Printing `value` by itself rounds it again, by up to half the bound.
 
 ## What's proved, and what's tested
 **Proved for every input:**
-- No input makes `dot`, `norm`, `Matrix.new`, `dots` or `norms` panic.
-- `dot` and `dots` fail with `SizeMismatch` exactly when the lengths differ.
+- No input makes any call but `row` panic.
+- `dot`, `cosine`, `distance` and `dots` fail with `SizeMismatch` exactly when the lengths differ.
+- `search` refuses a negative count, then a query of the wrong length, then one that isn't finite.
 - `Matrix.new` accepts exactly the shapes that make whole rows of 1 to 2⁵⁶ columns, and `row` returns
   just that row's entries.
 - A `SizeMismatch` or a `BadShape` reports the sizes that were passed.
 - `dots` and `norms` return one result for each row, with the same bits as that row gives alone.
+- Each estimate that `search` returns has the same bits as its row and the query give alone.
 - Appending +0 to vectors of odd length changes neither the result's bits nor whether there is one.
-- A norm is never negative. No value that's returned is an infinity or a NaN, since that's checked
-  on every call.
+- A norm or a distance is never negative. No value that's returned is an infinity or a NaN, since
+  that's checked on every call.
+- `distance` always refuses an infinity or a NaN.
+
+**Proved of distances, for up to 2³⁶ entries (128 GiB):**
+- Finite entries are always accepted, and a refusal names the first one that isn't finite.
+- The exact distance is within the bound, which is within 0.003% of its formula, and the real error
+  is at most 1.01u × the distance.
+- It's zero exactly when the vectors are equal entry by entry.
 
 **Proved, given two facts about floating point** that the prover can't derive. One is that an `F32`
 holds the product of any two half floats, so that fusing it with an addition changes nothing. The
 other is Knuth's theorem that TwoSum finds the exact error of an addition. Both are in
 proofs/givens.stet, and neither is about this package's code.
-- An infinity or a NaN is always refused.
-- For vectors or rows of up to 2³⁶ entries (128 GiB):
+- A dot product, a norm or a cosine always refuses an infinity or a NaN.
+- For dot products and norms of vectors or rows of up to 2³⁶ entries:
   - Finite entries are always accepted, and a refusal names the first one that isn't finite.
   - The exact answer is within the bound, and the bound is within 0.003% of its formula.
   - A norm is zero exactly when all the entries are.
-- For up to 2²⁹ entries (1 GiB), the real error is at most 1.01u × Σ|aᵢbᵢ|, or 1.01u × the norm.
+- For vectors or rows of up to 2²⁹ entries (1 GiB), and any number of rows:
+  - The real error is at most 1.01u × Σ|aᵢbᵢ|, or 1.01u × the norm.
+  - Finite vectors have a cosine unless one is all zeros, and a refusal names the right entry or
+    vector.
+  - A cosine is from -1 to 1, its bound is 2u, and its real error is at most 1.05u. It's exactly 1
+    for a positive multiple, and -1 for a negative one.
+  - A search returns exactly the best rows by their exact scores, in order, with ties going to the
+    lower row number. It returns as many as were asked for, or all that there are, and by cosine
+    never a row of zeros.
+  - Its only other refusals are a query of zeros for cosine, and then the matrix's first infinity or
+    NaN, whatever the count.
 
 The exact answer in those claims is a sum of whole numbers (proofs/tally.stet). The kernel is proved
 to give the same bits as a scalar model (proofs/model.stet), and the error is then followed through
-the model, one addition at a time.
+the model, one addition at a time. A cosine or a distance is judged against an `F64` that's worked
+out from such sums, but a search's order is judged in whole numbers alone (proofs/true_order.stet).
 
 **Only tested:**
 - The two given facts. Each product is exact: test/large.sh tries 65 million, and
@@ -82,11 +124,13 @@ the model, one addition at a time.
 - The printed range holds the exact answer.
 - The text of each failure.
 - That the optimized, threaded code does what the source says. test/large.sh compares it with exact
-  integer arithmetic, on 2 million rows and on 100 million entries, with and without AVX-512. The
-  other tests make that comparison on unoptimized code, without relying on the given facts.
+  integer arithmetic, on 2 million rows and on 100 million entries, with and without AVX-512.
+  test/search.sh does the same for cosines, distances and searches, on a million rows and 10 million
+  entries. The other tests make that comparison on unoptimized code, without relying on the given
+  facts.
 
 Past those two lengths, the rules that name them are neither proved nor tested, and rest on the
-argument at the top of internal/kernel.stet.
+arguments at the top of internal/kernel.stet and internal/differences.stet.
 
 ## Speed
 A large matrix's rows are shared among the cores, and a single vector uses one. These are times on
@@ -97,3 +141,13 @@ a 4-core Xeon with AVX-512, from `stet build bench/main.stet -o tmp/bench && tmp
 | `dots`, 7.68 million rows of 100 | 1,290 ms | 430 ms | 113 ms |
 | `dots`, 1 million rows of 768 | 1,220 ms | 190 ms | 51 ms |
 | `dot`, 384 million entries | 580 ms | 118 ms | |
+
+A search for the best 10 of a million rows of 768 takes this long, as a multiple of the time for
+`dots`. Rows that tie or nearly tie for a place need exact arithmetic, and so do all that are
+returned, so a large count is slower too.
+
+| Measure | Ordinary rows | All rows equal |
+|-|-:|-:|
+| `:dot_product` | 1.1 | 6 |
+| `:cosine` | 1.8 | 11 |
+| `:distance` | 1.4 | 10 |
