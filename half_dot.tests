@@ -378,10 +378,19 @@ test "a bad entry is found in every lane of every kind of row" {
     expect dot(xs, zeros) fails NotFinite { index: column }
     expect dot(zeros, xs) fails NotFinite { index: column }
     expect norm(xs) fails NotFinite { index: column }
-    expect cosine(zeros, xs) fails NotFinite { index: column }
-    expect distance(zeros, xs) fails NotFinite { index: column }
     expect Matrix.new(entries, columns).dots(zeros) fails RowNotFinite { row: 1, column }
     expect Matrix.new(entries, columns).norms() fails RowNotFinite { row: 1, column }
+  }
+}
+
+test "so it is by a cosine and by a distance" {
+  zeros = List.filled(each(1, 15, 16, 17, 32, 47), F16.from_bits(0))
+  bad = F16.from_bits(each(0x7c00, 0xfc00, 0x7c01, 0xffff))
+  for column in 0..zeros.size {
+    var xs = copy zeros
+    xs[column] = bad
+    expect cosine(zeros, xs) fails NotFinite { index: column }
+    expect distance(zeros, xs) fails NotFinite { index: column }
   }
 }
 
@@ -415,16 +424,25 @@ test "the printed range holds any answer that the claims allow" (seed: u64, kind
   var rng = random.new(seed)
   a = samples.vector(edit rng, kind, size)
   b = samples.vector(edit rng, kind, size)
-  one = halves([1.0])  // This gives even a vector of zeros a cosine.
-  for found in [dot(a, b), norm(a), cosine(a + one, b + one), distance(a, b)] {
-    // `is_bounded` lets the exact answer be this far to either side of the value.
-    reach = 0.9 * F64(found.bound)
-    (value, bound) = read_printed(found)
-    expect (value - F64(found.value)).abs() + reach <= bound
+  for found in [dot(a, b), norm(a)] { expect_printed_range_holds(found) }
+}
 
-    // Nor may the text get there by overstating the bound.
-    expect F32(bound) == found.bound
-  }
+test "so does that of a cosine or a distance" (seed: u64, kind: Kind, size: u8) {
+  var rng = random.new(seed)
+  one = halves([1.0])  // This gives even a vector of zeros a cosine.
+  a = samples.vector(edit rng, kind, size) + one
+  b = samples.vector(edit rng, kind, size) + one
+  for found in [cosine(a, b), distance(a, b)] { expect_printed_range_holds(found) }
+}
+
+fn expect_printed_range_holds(found: Estimate) {
+  // `is_bounded` lets the exact answer be this far to either side of the value.
+  reach = 0.9 * F64(found.bound)
+  (value, bound) = read_printed(found)
+  expect (value - F64(found.value)).abs() + reach <= bound
+
+  // Nor may the text get there by overstating the bound.
+  expect F32(bound) == found.bound
 }
 
 test "each failure says what's wrong" {
