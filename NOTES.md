@@ -1,11 +1,15 @@
 # Notes
 
 ## Open questions about the spec
-None.
+- How should the bound be rounded, when an estimate is shown to a number of places? The ticket only
+  says how the value is. Its cases also fit just rounding up, but then 2.5 ± 0.75 would show as
+  `3 ± 1`, which leaves out 1.75, against rule 1. So the bound takes in the value's rounding: `3 ± 2`.
+- What should a hand-made estimate show, if it has an infinity, a NaN or a negative bound? No call
+  returns one, and the ticket doesn't say. It's refused, by rule 7.
 
 ## Rules that must always hold
 1. The true dot product, norm, cosine or distance is never further from the value that I get than
-   the bound says, whether I read the result's fields or print it.
+   the bound says, whether I read the result's fields, print it or show it to a number of places.
 2. The bound is the stated multiple of unit roundoff, and doesn't loosen as my vectors get longer.
 3. No product of two entries is rounded, however large or small they are.
 4. A vector of odd length gives me the same result as it does with a zero appended.
@@ -18,6 +22,8 @@ None.
    other, and exactly -1 for a negative multiple.
 10. A distance is never negative, and it's zero only for vectors that are equal entry by entry,
     where -0 equals +0.
+11. When I show an estimate to a number of places, both numbers have exactly that many.
+12. No number with that many places is nearer to the estimate's value than the one that's shown.
 
 ## Other rules
 - The multiple of unit roundoff is 2, at every length. A cosine's bound is just 2u.
@@ -40,3 +46,7 @@ None.
 - A search's answer doesn't depend on the processor or the number of cores.
 - The best 10 of a million ordinary rows of 768 take at most about three times as long as their dot
   products do. A store full of exact ties takes seconds, not minutes.
+- An estimate can be shown to 0 to 15 places, and any other number is refused before the estimate is
+  looked at. A tie goes away from zero, and a value that's shown as zero has no minus sign.
+- The bound that's shown is the smallest with that many places whose range holds all of the
+  estimate's own. So a tiny norm or distance may show as `0.00 ± 0.01`, but never as `0.00 ± 0.00`.
