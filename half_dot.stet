@@ -6,6 +6,7 @@ pub module
 import big { Integer }
 import half { F16 }
 import parallel
+import ./internal/decimals { Places }
 import ./internal/differences
 import ./internal/exact
 import ./internal/kernel
@@ -85,6 +86,23 @@ BadShape is Shown {
   fn text(self) -> Text {
     "{@entries} entries can't be divided into rows of {@columns}"
   }
+}
+
+// An estimate can't be shown to that many decimal places.
+pub data BadPlaces { places: Int }
+
+BadPlaces is Shown {
+  fn text(self) -> Text {
+    "an estimate can be shown to 0 to 15 places, and not {@places}"
+  }
+}
+
+// An estimate that was made by hand has an infinity, a NaN or a negative bound. No call returns
+// one.
+pub data BadEstimate {}
+
+BadEstimate is Shown {
+  fn text(self) -> Text { "the estimate has an infinity, a NaN or a negative bound" }
 }
 
 // Vectors of one length, stored one after another. It borrows the entries, and doesn't copy them.
@@ -201,6 +219,17 @@ pub fn distance(a: [F16], b: [F16]) -> Estimate fails SizeMismatch | NotFinite {
   estimate = norm_from(differences.sum_squares(a, b, a.size))
   if estimate.value.is_finite() { return estimate }
   fail NotFinite { index: min(count_leading_finite(a), count_leading_finite(b)) }
+}
+
+// Returns the estimate as text, with 0 to 15 digits after each point. The value is rounded to the
+// nearest, and a tie goes away from zero. The bound grows by as much as that moves the value, and
+// is then rounded up, so the range that's shown still holds the exact answer.
+pub fn Estimate.to_fixed(self, places: Int) -> Text fails BadPlaces | BadEstimate {
+  wanted = Places.of(places) else fail BadPlaces { places }
+  if not (@value.is_finite() and @bound.is_finite() and @bound >= 0.0) { fail BadEstimate {} }
+
+  rounded = decimals.round(@value, @bound, wanted)
+  "{decimals.write(rounded.value, wanted)} ± {decimals.write(rounded.bound, wanted)}"
 }
 
 pub fn Matrix.new(entries: [F16], columns: Int) -> Matrix fails BadShape {

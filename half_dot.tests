@@ -453,4 +453,6 @@ test "each failure says what's wrong" {
   expect "{ZeroVector { which: :second }}"
     == "the second vector has no cosine, since it's all zeros"
   expect "{NegativeCount { count: -1 }}" == "can't search for -1 rows"
+  expect "{BadPlaces { places: 16 }}" == "an estimate can be shown to 0 to 15 places, and not 16"
+  expect "{BadEstimate {}}" == "the estimate has an infinity, a NaN or a negative bound"
 }
