@@ -1,5 +1,9 @@
+import big { Integer }
 import half { F16 }
 import half_dot { BadEstimate, BadPlaces, Estimate, cosine, distance, dot, norm }
+import random
+import ../internal/exact
+import ../internal/samples { Kind }
 
 fn halves(xs: [F32]) -> List<F16> { xs.map(F16.from_f32) }
 
@@ -80,4 +84,73 @@ test "an estimate that has no range is refused" {
   expect shown(bad, 1.0, 2) fails BadEstimate {}
   expect shown(1.0, bad, 2) fails BadEstimate {}
   expect shown(1.0, -F32.from_bits(1), 2) fails BadEstimate {}
+}
+
+// Reads a number that has to have exactly that many places, as a count of the last one.
+fn read_count(number: Str, places: Int) -> Integer {
+  (whole, fraction) = number.cut('.')
+  expect fraction?.size == if places == 0 { none } else { some(places) }
+  Integer.parse_decimal("{whole}{fraction else ""}") else panic("can't read {number}")
+}
+
+// Returns x × 10^places × 2^149, without looking at its bits as the package does.
+fn scaled(x: F32, places: Int) -> Integer {
+  (Integer.from_float(F64(x).ldexp(149)) else panic("{x} isn't finite")).mul_int(10.pow(places))
+}
+
+fn expect_well_shown(estimate: Estimate, places: Int) {
+  text = estimate.to_fixed(places)
+  [value, bound] = text.split_text(" ± ").list() else panic("can't read {text}")
+
+  // Std rounds a float by the same rule, but keeps the sign of a zero.
+  wanted = F64(estimate.value).to_fixed(places)
+  expect value == if wanted.to_float() == 0.0 { wanted.trim_prefix("-") } else { wanted[..] }
+
+  (middle, reach) = (read_count(value, places), read_count(bound, places))
+  expect covers(middle, reach, estimate, places)
+  expect not covers(middle, reach.sub_int(1), estimate, places)
+}
+
+fn covers(middle: Integer, reach: Integer, estimate: Estimate, places: Int) -> Bool {
+  (value, bound) = (scaled(estimate.value, places), scaled(estimate.bound, places))
+  middle.sub(reach).shl(149).compare(value.sub(bound)) <= 0
+    and middle.add(reach).shl(149).compare(value.add(bound)) >= 0
+}
+
+test "the value is the nearest and the bound the smallest, at every exponent" {
+  var rng = random.new(9)
+  places = each(0..=15)
+  for exponent in 0..255 {
+    // Fewer significant bits make more ties.
+    fraction = rng.below(1 << 23) & -(1 << rng.below(24))
+    value = F32.from_bits(u32((rng.below(2) << 31) + (exponent << 23) + fraction))
+    for bound in [0.0, value.abs().ldexp(-23), F32.from_bits(u32(rng.below(0x7f80_0000)))] {
+      expect_well_shown(Estimate { value, bound }, places)
+    }
+  }
+}
+
+test "so they are for any estimate that isn't refused" (value: F32, bound: F32, number: u8) {
+  (estimate, places) = (Estimate { value, bound }, Int(number % 16))
+  if value.is_finite() and 0.0 <= bound < F32.infinity() {
+    expect_well_shown(estimate, places)
+  } else {
+    expect estimate.to_fixed(places) fails BadEstimate {}
+  }
+}
+
+test "the range that's shown holds the exact dot product" (seed: u64, kind: Kind, size: u8) {
+  var rng = random.new(seed)
+  a = samples.vector(edit rng, kind, size)
+  b = samples.vector(edit rng, kind, size)
+  found = dot(a, b)
+  for places in 0..=15 {
+    text = found.to_fixed(places)
+    [value, bound] = text.split_text(" ± ").map(number => read_count(number, places).shl(48)) else {
+      panic("can't read {text}")
+    }
+
+    answer = Integer.from_i128(exact.dot(a, b)).mul_int(10.pow(places))
+    expect value.sub(answer).abs().compare(bound) <= 0
+  }
 }
