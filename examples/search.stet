@@ -17,7 +17,9 @@ fn main() {
   query = stored.row(1234).map(x => F16.from_f64(F64(x.to_f32()) + rng.normal()))
   for measure in Measure.all {
     Console.print("The best rows by {measure}:")
-    for hit in stored.search(query, measure, 3) { Console.print("  {hit.row}: {hit.estimate}") }
+    for hit in stored.search(query, measure, 3) {
+      Console.print("  {hit.row}: {hit.estimate.to_fixed(4)}")
+    }
   }
 
   show_drift()
