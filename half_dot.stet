@@ -19,6 +19,7 @@ import ./proofs/every_half
 import ./proofs/givens
 import ./proofs/model
 import ./proofs/not_finite
+import ./proofs/reading
 import ./proofs/rounding { is_near }
 import ./proofs/tally
 import ./proofs/total_error { sharp_size_limit, size_limit }
@@ -225,11 +226,29 @@ pub fn distance(a: [F16], b: [F16]) -> Estimate fails SizeMismatch | NotFinite {
 // nearest, and a tie goes away from zero. The bound grows by as much as that moves the value, and
 // is then rounded up, so the range that's shown still holds the exact answer.
 pub fn Estimate.to_fixed(self, places: Int) -> Text fails BadPlaces | BadEstimate {
+  spec has_range = @value.is_finite() and 0.0 <= @bound <= F32.max_value()
+  claim never panics
+  claim (fails BadPlaces) == not (0 <= places <= 15)
+  claim if fails BadPlaces(refused) { refused.places == places }
+  claim succeeds == (0 <= places <= 15 and has_range)
+  claim if succeeds { reading.is_laid_out(result, places) }
+  claim if succeeds {
+    reading.is_nearest(reading.value_in(result, places), @value, places)
+  }
+
+  claim if succeeds {
+    (middle, reach) = (reading.value_in(result, places), reading.bound_in(result, places))
+    reading.covers(middle, reach, @value, @bound, places)
+      and not reading.covers(middle, reach - 1, @value, @bound, places)
+  }
+
   wanted = Places.of(places) else fail BadPlaces { places }
   if not (@value.is_finite() and @bound.is_finite() and @bound >= 0.0) { fail BadEstimate {} }
 
   rounded = decimals.round(@value, @bound, wanted)
-  "{decimals.write(rounded.value, wanted)} ± {decimals.write(rounded.bound, wanted)}"
+  (value, bound) = (decimals.write(rounded.value, wanted), decimals.write(rounded.bound, wanted))
+  proof reading.pair_reads_back(value, bound, rounded.value.value(), rounded.bound.value(), places)
+  "{value} ± {bound}"
 }
 
 pub fn Matrix.new(entries: [F16], columns: Int) -> Matrix fails BadShape {

@@ -2,12 +2,13 @@
 // and can't be imported.
 
 import half { F16 }
-import ./half_dot { cosine, distance, dot, norm }
+import ./half_dot { Estimate, cosine, distance, dot, norm }
 import ./internal/exact
 import ./proofs/cosine_error { have_cosine }
 import ./proofs/difference_model
 import ./proofs/givens
 import ./proofs/model
+import ./proofs/reading
 import ./proofs/tally
 import ./proofs/total_error { sharp_size_limit }
 import ./proofs/true_order
@@ -51,6 +52,15 @@ pub proof fn odd_distance_is_as_if_padded(a: [F16], b: [F16]) {
   claim if distance(a, b) returns found { identical(distance(with_zero(a), with_zero(b)), found) }
 
   difference_blocks_ignore_zero(a, b, difference_model.count_blocks(a.size))
+}
+
+// `other` is any number with that many places, as a count of the last one.
+pub proof fn no_number_is_nearer_than_shown(estimate: Estimate, places: Int, other: Int) {
+  claim if estimate.to_fixed(places) returns text {
+    value = reading.of_float(estimate.value, places)
+    shown = reading.of_count(reading.value_in(text, places))
+    (shown - value).abs() <= (reading.of_count(other) - value).abs()
+  }
 }
 
 // Says that `b` is `a` times the fraction p / q.

@@ -53,3 +53,57 @@ pub spec fn without_point(text: [u8], places: Int) -> [u8] {
   point = text.size - places - 1
   if places <= 0 or point < 0 { text } else { text[..point] + text[point + 1..] }
 }
+
+// The count that a number's text stands for, if it has that many places.
+pub spec fn count_in(text: [u8], places: Int) -> Int {
+  if text.size >= 1 and text[0] == '-' {
+    return -value_of_digits(without_point(text[1..], places), 10)
+  }
+
+  value_of_digits(without_point(text, places), 10)
+}
+
+// The text before the first space, and after the " ± " that starts there, which takes four bytes.
+pub spec fn value_part(text: [u8]) -> [u8] { text[..text.find_where(c => c == ' ') else text.size] }
+
+pub spec fn bound_part(text: [u8]) -> [u8] { text[min(value_part(text).size + 4, text.size)..] }
+
+pub spec fn value_in(text: [u8], places: Int) -> Int { count_in(value_part(text), places) }
+
+pub spec fn bound_in(text: [u8], places: Int) -> Int { count_in(bound_part(text), places) }
+
+// Says that the text is just a value, " ± " and a bound with no sign, both to exactly `places`.
+pub spec fn is_laid_out(text: [u8], places: Int) -> Bool {
+  text == value_part(text) + " ± " + bound_part(text)
+    and spells(value_part(text), value_in(text, places), places)
+    and is_unsigned(bound_part(text), places)
+}
+
+pub proof fn pair_reads_back(left: [u8], right: [u8], value: Int, bound: Int, places: Int) {
+  require spells(left, value, places), spells(right, bound, places), bound >= 0
+
+  spec text = left + " ± " + right
+  claim is_laid_out(text, places)
+  claim value_in(text, places) == value, bound_in(text, places) == bound
+
+  number_reads_as_spelled(left, value, places)
+  number_reads_as_spelled(right, bound, places)
+  prove text[left.size] == ' '
+  prove value_part(text) == left
+  prove bound_part(text) == right
+}
+
+proof fn number_reads_as_spelled(text: [u8], count: Int, places: Int) {
+  require spells(text, count, places)
+
+  claim count_in(text, places) == count
+  claim every c in text { c != ' ' }
+
+  has_no_sign_or_space(if count < 0 { text[1..] } else { text }, places)
+}
+
+proof fn has_no_sign_or_space(text: [u8], places: Int) {
+  require is_unsigned(text, places)
+
+  claim every c in text { c != ' ' and c != '-' }
+}
