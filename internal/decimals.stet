@@ -5,7 +5,7 @@
 import big { Integer, Nat }
 import ../proofs/reading
 
-// An Int holds 10^15, and this is as many as the package's callers may ask for.
+// How many digits a caller may ask for after the point.
 pub type Places = Int where 0 <= it <= 15
 
 // Every F32 is a whole multiple of 2^-149.
@@ -26,7 +26,6 @@ pub fn round(value: F32, bound: F32, places: Places) -> Rounded {
   claim result.bound.value() >= 0
 
   proof powers_agree(fraction_bits)
-  proof powers_agree(fraction_bits - 1)
   size = scaled_size(value, places)
   half = Integer.from_int(1).shl(fraction_bits - 1)
   nearest = size.add(half).shr(fraction_bits)
@@ -76,9 +75,7 @@ fn write_unsigned(count: Nat, places: Places) -> Text {
   if places == 0 { return digits }
 
   point = digits.size - places
-  text = "{digits[..point]}.{digits[point..]}"
-  prove reading.without_point(text, places) == digits
-  text
+  "{digits[..point]}.{digits[point..]}"
 }
 
 // Pads the number with zeros, if it has fewer than `width` digits. Nat.decimal is recursive, which

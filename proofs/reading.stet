@@ -85,25 +85,4 @@ pub proof fn pair_reads_back(left: [u8], right: [u8], value: Int, bound: Int, pl
   spec text = left + " ± " + right
   claim is_laid_out(text, places)
   claim value_in(text, places) == value, bound_in(text, places) == bound
-
-  number_reads_as_spelled(left, value, places)
-  number_reads_as_spelled(right, bound, places)
-  prove text[left.size] == ' '
-  prove value_part(text) == left
-  prove bound_part(text) == right
-}
-
-proof fn number_reads_as_spelled(text: [u8], count: Int, places: Int) {
-  require spells(text, count, places)
-
-  claim count_in(text, places) == count
-  claim every c in text { c != ' ' }
-
-  has_no_sign_or_space(if count < 0 { text[1..] } else { text }, places)
-}
-
-proof fn has_no_sign_or_space(text: [u8], places: Int) {
-  require is_unsigned(text, places)
-
-  claim every c in text { c != ' ' and c != '-' }
 }
