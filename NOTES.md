@@ -3,7 +3,8 @@
 ## Open questions about the spec
 - How should the bound be rounded, when an estimate is shown to a number of places? The ticket only
   says how the value is. Its cases also fit just rounding up, but then 2.5 ± 0.75 would show as
-  `3 ± 1`, which leaves out 1.75, against rule 1. So the bound takes in the value's rounding: `3 ± 2`.
+  `3 ± 1`, which leaves out 1.75, against rule 1. So the bound takes in the value's rounding, and
+  that's `3 ± 2`.
 - What should a hand-made estimate show, if it has an infinity, a NaN or a negative bound? No call
   returns one, and the ticket doesn't say. It's refused, by rule 7.
 

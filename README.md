@@ -17,15 +17,16 @@ fn main() {
   found = half_dot.dot(halves([2.0, -1.0]), query)
   Console.print("{found}")  // 2 ± 0.0000011920929
   Console.print("{half_dot.norm(query)}")  // 5 ± 5.9604645e-7
+  Console.print(half_dot.norm(query).to_fixed(7))  // 5.0000000 ± 0.0000006
 
   entries = halves([1.0, 0.0, 0.0, 1.0, 1.0, 1.0])  // Three rows of two.
   matrix = Matrix.new(entries, 2)
   Console.print("{matrix.dots(query).map(score => score.value)}")  // [3, 4, 7]
 
   for hit in matrix.search(query, :cosine, 2) {
-    Console.print("row {hit.row}: {hit.estimate}")
-    // row 2: 0.9899494647979736 ± 1.1920929e-7
-    // row 1: 0.800000011920929 ± 1.1920929e-7
+    Console.print("row {hit.row}: {hit.estimate.to_fixed(4)}")
+    // row 2: 0.9899 ± 0.0001
+    // row 1: 0.8000 ± 0.0001
   }
 }
 ```
@@ -43,6 +44,7 @@ For a demo of a search, run `stet build examples/search.stet -o tmp/search && tm
 | `matrix.norms()` | An `Estimate` for each row | `RowNotFinite` |
 | `matrix.search(query, measure, count)` | A `Match { row, estimate }` for each of the best rows | `NegativeCount`, `SizeMismatch`, `NotFinite`, `ZeroVector { which: :query }` or `RowNotFinite`, in that order |
 | `matrix.row(i)` | That row's entries | Nothing, but it panics if there's no such row |
+| `estimate.to_fixed(places)` | Text such as `0.1820 ± 0.0001` | `BadPlaces { places }` unless it's 0 to 15, or else `BadEstimate` |
 
 ## Search
 The measure is `:dot_product`, `:cosine` or `:distance`. A search returns the `count` rows with the
@@ -70,6 +72,18 @@ that. The arguments are at the top of internal/kernel.stet and internal/differen
 An `Estimate` prints its value with up to 17 digits, so the printed range holds the exact answer too.
 Printing `value` by itself rounds it again, by up to half the bound.
 
+## Decimal places
+`estimate.to_fixed(places)` shows both numbers with exactly that many digits after the point, or with
+no point for 0 places, and never with an exponent. The value is rounded to the nearest, a tie goes
+away from zero, and a zero has no minus sign.
+
+The range that's shown still holds the exact answer. Its bound is the estimate's own, plus however
+far rounding moved the value, rounded up. So to 0 places, 2.5 ± 0.5 is `3 ± 1` and 2.5 ± 0.75 is
+`3 ± 2`. With few places, the bound that you see is mostly that rounding.
+
+No call returns an estimate with an infinity, a NaN or a negative bound. If you make one by hand,
+`to_fixed` fails with `BadEstimate`.
+
 ## What's proved, and what's tested
 **Proved for every input:**
 - No input makes any call but `row` panic.
@@ -84,6 +98,13 @@ Printing `value` by itself rounds it again, by up to half the bound.
 - A norm or a distance is never negative. No value that's returned is an infinity or a NaN, since
   that's checked on every call.
 - `distance` always refuses an infinity or a NaN.
+- `to_fixed` refuses exactly the places outside 0 to 15, reporting the number, and then the
+  estimates with an infinity, a NaN or a negative bound. Otherwise its text, as proofs/reading.stet
+  reads it back, keeps these rules:
+  - It's a value, ` ± ` and a bound, each with exactly those places and at least one digit before
+    them. The only sign is the minus of a value that's shown below zero.
+  - No number with those places is nearer to the estimate's value, and a tie goes away from zero.
+  - The range takes in all of the estimate's own, and wouldn't with any smaller bound.
 
 **Proved of distances, for up to 2³⁶ entries (128 GiB):**
 - Finite entries are always accepted, and a refusal names the first one that isn't finite.
@@ -121,7 +142,9 @@ out from such sums, but a search's order is judged in whole numbers alone (proof
 - The two given facts. Each product is exact: test/large.sh tries 65 million, and
   slow/every_product.stet tries all four billion. TwoSum and fusing are tried on random numbers.
 - Appending -0 changes nothing, and a zero result is +0.
-- The printed range holds the exact answer.
+- The range that's printed in the ordinary way holds the exact answer.
+- `to_fixed` writes no needless leading zero. Its claims take an `F32`'s value from its bits, as
+  IEEE 754 defines it, and the tests compare that with the float itself at every exponent.
 - The text of each failure.
 - That the optimized, threaded code does what the source says. test/large.sh compares it with exact
   integer arithmetic, on 2 million rows and on 100 million entries, with and without AVX-512.
