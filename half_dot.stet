@@ -228,6 +228,7 @@ pub fn distance(a: [F16], b: [F16]) -> Estimate fails SizeMismatch | NotFinite {
 pub fn Estimate.to_fixed(self, places: Int) -> Text fails BadPlaces | BadEstimate {
   spec has_range = @value.is_finite() and 0.0 <= @bound <= F32.max_value()
   claim never panics
+  claim terminates
   claim (fails BadPlaces) == not (0 <= places <= 15)
   claim if fails BadPlaces(refused) { refused.places == places }
   claim succeeds == (0 <= places <= 15 and has_range)

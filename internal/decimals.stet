@@ -90,6 +90,7 @@ fn write_digits(n: Nat, width: Int) -> Text {
   while digits.size < width or not rest.is_zero() {
     invariant reading.are_digits(digits)
     invariant rest.value() * 10.power(digits.size) + value_of_digits(digits, 10) == n.value()
+    decreases rest.value() + max(width - digits.size, 0)
 
     division = rest.long_div_rem(ten) else panic("ten isn't zero")
     digit = division.remainder.to_u64() else panic("the remainder is under ten")
