@@ -70,7 +70,8 @@ that. The arguments are at the top of internal/kernel.stet and internal/differen
 2⁴² entries could a distance's error be more, and it's then still inside the bound.
 
 An `Estimate` prints its value with up to 17 digits, so the printed range holds the exact answer too.
-Printing `value` by itself rounds it again, by up to half the bound.
+Printing `value` by itself, or writing it to JSON, rounds it again, by up to half the bound. A range
+that's written from the two fields in that way can just miss the exact answer.
 
 ## Decimal places
 `estimate.to_fixed(places)` shows both numbers with exactly that many digits after the point, or with
@@ -86,74 +87,76 @@ No call returns an estimate with an infinity, a NaN or a negative bound. If you 
 
 ## What's proved, and what's tested
 **Proved for every input:**
-- No input makes any call but `row` panic.
+- No call panics, except `row` when there's no such row.
 - `dot`, `cosine`, `distance` and `dots` fail with `SizeMismatch` exactly when the lengths differ.
-- `search` refuses a negative count, then a query of the wrong length, then one that isn't finite.
+- `search` refuses a negative count, then a query of the wrong length, then a query with an
+  infinity or a NaN.
 - `Matrix.new` accepts exactly the shapes that make whole rows of 1 to 2⁵⁶ columns, and `row` returns
   just that row's entries.
 - A `SizeMismatch` or a `BadShape` reports the sizes that were passed.
 - `dots` and `norms` return one result for each row, with the same bits as that row gives alone.
 - Each estimate that `search` returns has the same bits as its row and the query give alone.
-- Appending +0 to vectors of odd length changes neither the result's bits nor whether there is one.
-- A norm or a distance is never negative. No value that's returned is an infinity or a NaN, since
-  that's checked on every call.
+- Vectors of odd length give the same bits with +0 appended, or are refused either way.
+- A norm or a distance is never negative.
+- No value that's returned is an infinity or a NaN, since that's checked on every call.
 - `distance` always refuses an infinity or a NaN.
-- `to_fixed` refuses exactly the places outside 0 to 15, reporting the number, and then the
-  estimates with an infinity, a NaN or a negative bound. Otherwise its text, as proofs/reading.stet
-  reads it back, keeps these rules:
-  - It's a value, ` ± ` and a bound, each with exactly those places and at least one digit before
-    them. The only sign is the minus of a value that's shown below zero.
+- `to_fixed` refuses places outside 0 to 15, and reports the number. Next it refuses an estimate with
+  an infinity, a NaN or a negative bound. For anything else it returns text:
+  - The text is a value, ` ± ` and a bound. Each has exactly the places that you asked for, and at
+    least one digit before them. The only sign is the minus of a value that's shown below zero.
   - No number with those places is nearer to the estimate's value, and a tie goes away from zero.
-  - The range takes in all of the estimate's own, and wouldn't with any smaller bound.
+  - The range that's shown covers the estimate's whole range, with the smallest bound that does.
 
 **Proved of distances, for up to 2³⁶ entries (128 GiB):**
 - Finite entries are always accepted, and a refusal names the first one that isn't finite.
-- The exact distance is within the bound, which is within 0.003% of its formula, and the real error
-  is at most 1.01u × the distance.
-- It's zero exactly when the vectors are equal entry by entry.
+- The exact distance is within the bound, and the bound is within 0.003% of its formula.
+- The real error is at most 1.01u × the distance.
+- A distance is zero exactly when the vectors are equal entry by entry.
 
 **Proved, given two facts about floating point** that the prover can't derive. One is that an `F32`
-holds the product of any two half floats, so that fusing it with an addition changes nothing. The
-other is Knuth's theorem that TwoSum finds the exact error of an addition. Both are in
-proofs/givens.stet, and neither is about this package's code.
+holds the product of any two half floats exactly, so a fused multiply-add gives the same result as
+multiplying and then adding. The other is Knuth's theorem that his TwoSum steps find the exact
+rounding error of an addition. Both are in proofs/givens.stet, and neither is about this package's
+code.
 - A dot product, a norm or a cosine always refuses an infinity or a NaN.
 - For dot products and norms of vectors or rows of up to 2³⁶ entries:
   - Finite entries are always accepted, and a refusal names the first one that isn't finite.
   - The exact answer is within the bound, and the bound is within 0.003% of its formula.
   - A norm is zero exactly when all the entries are.
 - For vectors or rows of up to 2²⁹ entries (1 GiB), and any number of rows:
-  - The real error is at most 1.01u × Σ|aᵢbᵢ|, or 1.01u × the norm.
+  - A dot product's real error is at most 1.01u × Σ|aᵢbᵢ|, and a norm's is at most 1.01u × the norm.
   - Finite vectors have a cosine unless one is all zeros, and a refusal names the right entry or
     vector.
   - A cosine is from -1 to 1, its bound is 2u, and its real error is at most 1.05u. It's exactly 1
-    for a positive multiple, and -1 for a negative one.
+    when one vector is a positive multiple of the other, and -1 for a negative multiple.
   - A search returns exactly the best rows by their exact scores, in order, with ties going to the
     lower row number. It returns as many as were asked for, or all that there are, and by cosine
     never a row of zeros.
-  - Its only other refusals are a query of zeros for cosine, and then the matrix's first infinity or
-    NaN, whatever the count.
+  - After the refusals above, a search refuses a query of zeros for cosine, and then the matrix's
+    first infinity or NaN, whatever the count. It refuses nothing else.
 
-The exact answer in those claims is a sum of whole numbers (proofs/tally.stet). The kernel is proved
-to give the same bits as a scalar model (proofs/model.stet), and the error is then followed through
-the model, one addition at a time. A cosine or a distance is judged against an `F64` that's worked
-out from such sums, but a search's order is judged in whole numbers alone (proofs/true_order.stet).
+For vectors longer than a rule's limit of 2²⁹ or 2³⁶ entries, that rule is neither proved nor tested.
+It rests on the arguments at the top of internal/kernel.stet and internal/differences.stet.
+
+The proofs work out the exact sums in whole numbers (proofs/tally.stet), and judge a search's order
+by those alone (proofs/true_order.stet). To judge a dot product, a norm, a cosine or a distance, they
+turn the sums into an `F64`, whose own rounding is far smaller than the bound. They judge `to_fixed`
+by reading its text back (proofs/reading.stet).
 
 **Only tested:**
 - The two given facts. Each product is exact: test/large.sh tries 65 million, and
   slow/every_product.stet tries all four billion. TwoSum and fusing are tried on random numbers.
 - Appending -0 changes nothing, and a zero result is +0.
-- The range that's printed in the ordinary way holds the exact answer.
-- `to_fixed` writes no needless leading zero. Its claims take an `F32`'s value from its bits, as
-  IEEE 754 defines it, and the tests compare that with the float itself at every exponent.
+- The range that `"{estimate}"` prints holds the exact answer.
+- `to_fixed` writes no needless leading zero.
+- The proofs of `to_fixed` read an `F32`'s bits as the right number. They follow IEEE 754, and the
+  tests compare that with the float itself at every exponent.
 - The text of each failure.
 - That the optimized, threaded code does what the source says. test/large.sh compares it with exact
   integer arithmetic, on 2 million rows and on 100 million entries, with and without AVX-512.
   test/search.sh does the same for cosines, distances and searches, on a million rows and 10 million
   entries. The other tests make that comparison on unoptimized code, without relying on the given
   facts.
-
-Past those two lengths, the rules that name them are neither proved nor tested, and rest on the
-arguments at the top of internal/kernel.stet and internal/differences.stet.
 
 ## Speed
 A large matrix's rows are shared among the cores, and a single vector uses one. These are times on
