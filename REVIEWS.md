@@ -35,3 +35,40 @@ README.md names both of these gaps, so neither is counted as a bug.
    a million rows deleted (all zeros) and the rest unrelated to the query, the best 10 by distance
    took 6 times as long as `dots` (0.3 s). With every entry 1000 plus unit noise, the best 10 by
    cosine took 20 times as long (1.1 s). Do these count as "ordinary rows", which get about 3 times?
+
+## 2027-01-07, second review, at 636adba
+**No bug found.** This looked where the review above didn't, again from separate programs.
+
+- **Input built to be hard.** 18,000 matrices gave 548,000 estimates, and their fields, both kinds of
+  text and every search's order matched Python's exact fractions. They had huge products that cancel
+  and leave 2⁻⁴⁸ to decide, cosines of neighboring fractions, mirror images about the query,
+  shuffles, nudged multiples, and sums that always round the same way. Each lay in a larger buffer,
+  with a NaN or an infinity just past its end. 1,700 searches had estimates out of order, and 24,000
+  had exact ties. The worst error was under 1u, and the worst bound was 0.0016% off its formula.
+- **Other builds.** A release, a `--min` build and JavaScript gave the same output on 6,000 of those
+  matrices. So did the code for processors without AVX2, chosen in a debugger, on the other 12,000.
+  The package's 97 tests pass as JavaScript and as Wasm, and `stet release` passes. Arm, macOS and
+  Windows weren't tried, since their runtimes weren't installed.
+- **Called from C,** through a wrapper. Nothing read outside its input, which was read-only and
+  touched an unreadable page at either end, at every length from 1 to 4,200. The answers didn't
+  change with the host's rounding mode or flush-to-zero, from 8 threads at once, or after a fork.
+  The wrapper makes every call, and proves under `must not panic`.
+- **Past every proof's limit.** With one buffer mapped many times, all four measures kept their
+  bounds on 2³⁶ + 4,099 entries. Of two rows of 2³⁶ + 2²³ entries that differ by 2⁻²⁴ in their last
+  one, each kind of search chose the right one.
+- **Limits.** A search that `tasks.isolated` stopped, for time or memory, left the next one right.
+- **Speed.** Rows of 1 to 30 million columns, and stores in rising order of score, held no surprise.
+  Ranking all of 20 million rows took 13 to 18 s. Without AVX2 a search took 11 to 59 times as long.
+  In a development build for JavaScript, one of 20,000 rows of 768 took 2 to 13 s.
+
+### For the owner to decide
+The two questions above are still open. No document promises anything about memory, so this one
+isn't counted as a bug either.
+
+3. **Ties cost memory as well as time, however few rows are asked for.** Each row that ties for a
+   place takes about 130 bytes, and one query can make every row tie. In a store of 20 million random
+   rows of 32 (1.3 GB), the best 10 by dot product took 0.16 GB more for an ordinary query, and
+   2.6 GB more for a query of zeros. Under a limit of 1 GiB the first search finished, and the second
+   was stopped with "the work ran out of memory". With no limit it gave the right rows, 0 to 9. A
+   store of 20 million equal rows of 8 (0.3 GB) took 2.9 GB more by cosine. README.md only says that
+   ties are slower. Should a search's memory be bounded, or should README.md give this cost?
