@@ -25,6 +25,7 @@
     where -0 equals +0.
 11. When I show an estimate to a number of places, both numbers have exactly that many.
 12. No number with that many places is nearer to the estimate's value than the one that's shown.
+13. A search for a few rows takes little memory, however many rows tie.
 
 ## Other rules
 - The multiple of unit roundoff is 2, at every length. A cosine's bound is just 2u.
@@ -47,6 +48,8 @@
 - A search's answer doesn't depend on the processor or the number of cores.
 - The best 10 of a million ordinary rows of 768 take at most about three times as long as their dot
   products do. A store full of exact ties takes seconds, not minutes.
+- The best 10 of 20 million rows take at most 0.5 GB beyond the store, which is 25 bytes a row, by
+  any measure. A larger count adds memory in proportion to the count.
 - An estimate can be shown to 0 to 15 places, and any other number is refused before the estimate is
   looked at. A tie goes away from zero, and a value that's shown as zero has no minus sign.
 - The bound that's shown is the smallest with that many places whose range holds all of the

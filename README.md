@@ -54,7 +54,10 @@ fewer. By cosine it passes over rows of zeros, which stores use for deleted slot
 The exact real scores decide, and of rows that tie, the lower row number comes first. So keep the
 order that you're given: estimates may be equal, or even slightly out of order, where the exact
 scores aren't. Every row gets an estimate, and those that the bounds can't rule out are then ranked
-in whole numbers.
+in whole numbers, a batch at a time.
+
+Beyond the store, a search takes 8 bytes for each row, up to about 500 bytes for each row that it
+returns, and some 10 MB more, however many rows tie. So the best 10 of 20 million take under 0.2 GB.
 
 ## The bound
 The exact real answer is within `bound` of `value`. With unit roundoff u = 2⁻²⁴:
@@ -152,6 +155,7 @@ by reading its text back (proofs/reading.stet).
 - The proofs of `to_fixed` read an `F32`'s bits as the right number. They follow IEEE 754, and the
   tests compare that with the float itself at every exponent.
 - The text of each failure.
+- A search's memory. test/memory.sh measures it on stores of ties and near ties.
 - That the optimized, threaded code does what the source says. test/large.sh compares it with exact
   integer arithmetic, on 2 million rows and on 100 million entries, with and without AVX-512.
   test/search.sh does the same for cosines, distances and searches, on a million rows and 10 million

@@ -19,11 +19,16 @@ NegativeCount is Shown {
 // This stands in for the cosine of a row of zeros. No real cosine has a bound of 0.
 const no_cosine = Estimate { value: 0.0, bound: 0.0 }
 
+// A search ranks this many more rows at a time than it was asked for. An exact score takes far more
+// memory than an estimate, and every row may need one.
+const batch_surplus = 1 << 14
+
 type Contender { row: Size, merit: Integer }
 
 // Returns the `count` best rows, best first, or all of them if there are fewer. Their exact scores
 // decide, and then the lower row number. A search by cosine passes over rows of zeros. NotFinite
-// and ZeroVector are about the query.
+// and ZeroVector are about the query. However many rows tie, it takes 8 bytes for each row, up to
+// about 500 for each match, and some 10 MB more.
 pub fn Matrix.search(self, query: [F16], measure: Measure, count: Int) -> List<Match>
     fails NegativeCount | SizeMismatch | NotFinite | ZeroVector | RowNotFinite {
   spec is_sized = count >= 0 and query.size == @columns
@@ -128,15 +133,17 @@ fn Matrix.best_rows(
   }
 
   cutoff = find_cutoff(estimates, measure, count)
-  contenders = find_contenders(estimates, measure, cutoff)
-  ranked = @rank(contenders, query, measure)
-  prove if are_sound(estimates, measure, merit_of) {
-    leaves_out_worse(ranked[..min(count, ranked.size)], estimates, measure, merit_of, count)
-  } by {
-    first_rows_are_best(contenders, ranked, estimates, measure, merit_of, cutoff, count)
+  var best = List<Contender>(), batch = List<Size>()
+  for row, estimate in estimates {
+    if measure.ranks(estimate) and measure.at_best(estimate) >= cutoff { batch.push(row) }
+    if batch.size - batch_surplus == count {
+      @keep_best(edit best, batch, query, measure, count)
+      batch.clear()
+    }
   }
 
-  copy ranked.first_items(count)
+  @keep_best(edit best, batch, query, measure, count)
+  best.map(contender => contender.row)
 }
 
 // Returns the highest score that `count` rows are sure to reach. A row that can't reach it is worse
@@ -170,41 +177,22 @@ fn find_cutoff(estimates: [Estimate], measure: Measure, count: Int) -> F64 {
   highest.peek() else F64.infinity()
 }
 
-// Returns the rows whose scores may reach the cutoff.
-fn find_contenders(estimates: [Estimate], measure: Measure, cutoff: F64) -> List<Size> {
-  claim are_contenders(result, estimates, measure, cutoff)
-  claim if have_ranges(estimates, measure) {
-    count_sure(result, estimates, measure, cutoff)
-      == estimates.count(each => measure.is_sure_of(each, cutoff))
-  }
-
-  var rows = List<Size>()
-  for row, estimate in estimates {
-    invariant are_contenders(rows, estimates[..row], measure, cutoff)
-    invariant if have_ranges(estimates, measure) {
-      count_sure(rows, estimates, measure, cutoff)
-        == estimates[..row].count(each => measure.is_sure_of(each, cutoff))
-    }
-
-    if measure.ranks(estimate) and measure.at_best(estimate) >= cutoff { rows.push(row) }
-  }
-
-  rows
-}
-
 fn is_lower(a: F64, b: F64) -> Bool { a < b }
 
-// Sorts some rows by their exact scores, best first.
-fn Matrix.rank(self, rows: [Size], query: [F16], measure: Measure) -> List<Size> {
-  require query.size == @columns
-  proved require is_rising(rows) and every row in rows { row < @rows }
+// Ranks some more rows among the best so far, by their exact scores, and keeps the first `count`.
+fn Matrix.keep_best(
+  self,
+  edit best: List<Contender>,
+  rows: [Size],
+  query: [F16],
+  measure: Measure,
+  count: Int,
+) {
+  require query.size == @columns, count >= 0
 
-  claim is_permutation(result, rows), is_in_order(@true_merits(query, measure), result)
-
-  var contenders =
-    parallel.map(rows, row => Contender { row, merit: measure.merit(@row(row), query) })
-  contenders.sort_with(comes_before)
-  contenders.map(contender => contender.row)
+  best.append(parallel.map(rows, row => Contender { row, merit: measure.merit(@row(row), query) }))
+  best.sort_with(comes_before)
+  best.truncate(count)
 }
 
 fn comes_before(a: Contender, b: Contender) -> Bool {

@@ -17,6 +17,7 @@ fn main() {
   for kind in Kind.all {
     for columns in 1..=70 { check_rivals(edit rng, kind, 60, columns) }
     check_rivals(edit rng, kind, 100, 4099)
+    check_rivals(edit rng, kind, 50_000, 2)  // So many tie that they take several batches.
   }
 }
 
@@ -62,7 +63,7 @@ fn check_rivals(edit rng: Rng, kind: Kind, rows: Size, columns: Size) {
   matrix = Matrix.new(entries, columns)
   for measure in Measure.all {
     wanted = plain_search.best_rows(matrix, query, measure, rows)
-    for count in [1, 7, rows] {
+    for count in [1, 7, rows / 3, rows] {
       check_matches(
         matrix.search(query, measure, count),
         wanted.first_items(count),

@@ -70,6 +70,15 @@ test "ties go to the lower row number, even when a better row comes last" {
   expect found.map(hit => hit.row) == [1999, 0, 1]
 }
 
+test "the best rows are kept from one batch of ties to the next" {
+  set_time_limit(120s)
+
+  // No estimate tells these distances apart, and the nearest rows are far from each other.
+  var rows = List.filled_by(2 * 17_000, i => if i % 2 == 0 { 2048.0 } else { 2.0 * t })
+  (rows[2 * 5 + 1], rows[2 * 16_998 + 1], rows[2 * 16_999 + 1]) = (t, 0.0, t)
+  expect best(rows, [0.0, 0.0], :distance, 4) == [16_998, 5, 16_999, 0]
+}
+
 test "a row of zeros doesn't take the place of a negative cosine" {
   expect best([0.0, -0.0, -1.0, 0.0, 0.0, 0.0, -1.0, 1.0], [1.0, 0.0], :cosine, 1) == [3]
   expect best([0.0, -0.0], [1.0, 0.0], :cosine, 1).is_empty()
