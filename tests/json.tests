@@ -1,8 +1,10 @@
 import big { Integer }
 import half { F16 }
-import half_dot { Estimate, dot }
+import half_dot { Estimate, cosine, distance, dot, norm }
 import json
+import random
 import ../internal/exact
+import ../internal/samples { Kind }
 
 // The only way to export an estimate is to copy its fields.
 data Copied is json.Json { value: F32, bound: F32 }
@@ -49,4 +51,40 @@ test "the range in JSON holds the exact answer, when every rounding goes the sam
   found = dot(a, b)
   expect "{found}" == "64.00596618652344 ± 0.000007629989"
   expect_range_holds(written(found), answer)
+}
+
+fn exactly(x: F32) -> Integer {
+  binary_fraction(Integer.from_float(F64(x).ldexp(149)) else panic("{x} isn't finite"), 149)
+}
+
+fn expect_well_written(estimate: Estimate) {
+  // The package's claims let the exact answer be nine tenths of the bound from the value.
+  text = written(estimate)
+  reach = exactly(estimate.bound).mul_int(9).div_rounded(Integer.from_int(10), :half_even) else {
+    panic("ten isn't zero")
+  }
+
+  expect_range_holds(text, exactly(estimate.value).sub(reach))
+  expect_range_holds(text, exactly(estimate.value).add(reach))
+
+  // In double precision it's just the estimate's own range, and so no looser.
+  doc = json.parse(text)
+  expect doc.at("value").float() == F64(estimate.value)
+  expect doc.at("bound").float() == F64(estimate.bound)
+}
+
+test "the range in JSON holds any answer that the claims allow" (seed: u64, kind: Kind, size: u8) {
+  var rng = random.new(seed)
+  a = samples.vector(edit rng, kind, size)
+  b = samples.vector(edit rng, kind, size)
+  for found in [dot(a, b), norm(a), distance(a, b)] { expect_well_written(found) }
+  if not (a.all(exact.is_zero) or b.all(exact.is_zero)) { expect_well_written(cosine(a, b)) }
+}
+
+test "so it does at every exponent, with the tightest bound that a call gives" {
+  var rng = random.new(10)
+  for exponent in 24..255 {
+    value = F32.from_bits(u32((rng.below(2) << 31) + (exponent << 23) + rng.below(1 << 23)))
+    expect_well_written(Estimate { value, bound: value.abs().ldexp(-23) })
+  }
 }
