@@ -1,16 +1,15 @@
 # Notes
 
 ## Open questions about the spec
-- How should the bound be rounded, when an estimate is shown to a number of places? The ticket only
-  says how the value is. Its cases also fit just rounding up, but then 2.5 ± 0.75 would show as
-  `3 ± 1`, which leaves out 1.75, against rule 1. So the bound takes in the value's rounding, and
-  that's `3 ± 2`.
-- What should a hand-made estimate show, if it has an infinity, a NaN or a negative bound? No call
-  returns one, and the ticket doesn't say. It's refused, by rule 7.
+- Should reading JSON refuse an estimate that has no range? The ticket says that other numbers are
+  read as the nearest in single precision, so a negative bound is read as it is. So are the strings
+  that `json` writes for an infinity or a NaN. Showing such an estimate to a number of places is
+  still refused.
 
 ## Rules that must always hold
 1. The true dot product, norm, cosine or distance is never further from the value that I get than
-   the bound says, whether I read the result's fields, print it or show it to a number of places.
+   the bound says, whether I read the result's fields, print it, show it to a number of places or
+   write it as JSON.
 2. The bound is the stated multiple of unit roundoff, and doesn't loosen as my vectors get longer.
 3. No product of two entries is rounded, however large or small they are.
 4. A vector of odd length gives me the same result as it does with a zero appended.
@@ -53,4 +52,9 @@
 - An estimate can be shown to 0 to 15 places, and any other number is refused before the estimate is
   looked at. A tie goes away from zero, and a value that's shown as zero has no minus sign.
 - The bound that's shown is the smallest with that many places whose range holds all of the
-  estimate's own. So a tiny norm or distance may show as `0.00 ± 0.01`, but never as `0.00 ± 0.00`.
+  estimate's own, so it takes in the value's rounding. To 0 places, 2.5 ± 0.75 is `3 ± 2`. A tiny norm
+  or distance may show as `0.00 ± 0.01`, but never as `0.00 ± 0.00`.
+- Showing a hand-made estimate to a number of places is refused if it has an infinity, a NaN or a
+  negative bound.
+- An estimate's JSON holds the exact answer whether it's read as exact decimals or in double
+  precision, and its bound is no looser. It reads back bit for bit.

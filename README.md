@@ -45,6 +45,7 @@ For a demo of a search, run `stet build examples/search.stet -o tmp/search && tm
 | `matrix.search(query, measure, count)` | A `Match { row, estimate }` for each of the best rows | `NegativeCount`, `SizeMismatch`, `NotFinite`, `ZeroVector { which: :query }` or `RowNotFinite`, in that order |
 | `matrix.row(i)` | That row's entries | Nothing, but it panics if there's no such row |
 | `estimate.to_fixed(places)` | Text such as `0.1820 ± 0.0001` | `BadPlaces { places }` unless it's 0 to 15, or else `BadEstimate` |
+| `json.encode(x)`, `json.decode<T>(text)` | The JSON of an `Estimate` or a `Match`, and back | `json.Error`, from `decode` |
 
 ## Search
 The measure is `:dot_product`, `:cosine` or `:distance`. A search returns the `count` rows with the
@@ -74,7 +75,20 @@ that. The arguments are at the top of internal/kernel.stet and internal/differen
 
 An `Estimate` prints its value with up to 17 digits, so the printed range holds the exact answer too.
 Printing `value` by itself, or writing it to JSON, rounds it again, by up to half the bound. A range
-that's written from the two fields in that way can just miss the exact answer.
+that's written from the two fields in that way can just miss the exact answer. To export an estimate,
+write the whole of it as [JSON](#json).
+
+## JSON
+`json.encode(estimate)` writes an object such as `{"value":5,"bound":5.960464477539062e-7}`. Its
+range holds the exact answer, whether you read the numbers as exact decimals or in double precision.
+A `Match` is an object with `row` and `estimate`, and either type can be a field of your own.
+
+`json.decode<Estimate>(text)` gives back the same bits. Any other number is read as the nearest
+`F32`. It fails with a `json.Error` if a member is missing, isn't a number or is too large for an `F32`.
+
+A hand-made estimate is written and read back as it is, even with a negative bound. An infinity or a
+NaN is then a string, as `json` has it for any float. To refuse those, pass
+`accepts_non_finite: false` to `decode`.
 
 ## Decimal places
 `estimate.to_fixed(places)` shows both numbers with exactly that many digits after the point, or with
@@ -151,6 +165,8 @@ by reading its text back (proofs/reading.stet).
   slow/every_product.stet tries all four billion. TwoSum and fusing are tried on random numbers.
 - Appending -0 changes nothing, and a zero result is +0.
 - The range that `"{estimate}"` prints holds the exact answer.
+- So does the range in an estimate's JSON, which reads back as the same bits. Other numbers are read
+  as the nearest `F32`, and bad JSON is refused.
 - `to_fixed` writes no needless leading zero.
 - The proofs of `to_fixed` read an `F32`'s bits as the right number. They follow IEEE 754, and the
   tests compare that with the float itself at every exponent.

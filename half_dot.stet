@@ -4,7 +4,9 @@
 pub module
 
 import big { Integer }
+import format
 import half { F16 }
+import json { Json }
 import parallel
 import ./internal/decimals { Places }
 import ./internal/differences
@@ -45,6 +47,22 @@ Estimate is Shown {
   // An F32 prints as a short decimal that may be a unit roundoff away, which the bound has no room
   // for. So the value is printed as an F64.
   fn text(self) -> Text { "{F64(@value)} ± {@bound}" }
+}
+
+// An estimate's numbers in JSON are written as F64s, for the same reason. They're read as F32s,
+// since reading an F64 and narrowing it would round twice.
+data WrittenEstimate is Json { value: F64, bound: F64 }
+data ReadEstimate is Json { value: F32, bound: F32 }
+
+pub Estimate is Json {
+  fn put_to(self, edit out: json.Out, depth: format.Levels) {
+    WrittenEstimate { value: @value, bound: @bound }.put_to(edit out, depth)
+  }
+
+  fn get_from<I: format.Reader of json.In>(edit input: I, depth: format.Levels) -> Estimate? {
+    numbers = try ReadEstimate.get_from(edit input, depth)
+    Estimate { value: numbers.value, bound: numbers.bound }
+  }
 }
 
 // Two vectors that have to be the same length aren't.

@@ -7,7 +7,7 @@ part of half_dot
 pub type Measure = dot_product | cosine | distance
 
 // A row that a search found, with the estimate that it and the query give alone.
-pub data Match { row: Size, estimate: Estimate }
+pub data Match is Json { row: Size, estimate: Estimate }
 
 // A search was asked for fewer than no rows.
 pub data NegativeCount { count: Int }
