@@ -79,6 +79,14 @@ test "the best rows are kept from one batch of ties to the next" {
   expect best(rows, [0.0, 0.0], :distance, 4) == [16_998, 5, 16_999, 0]
 }
 
+test "rows of zeros are ranked like any other, except by cosine" {
+  rows = [F32(0), 0.0, 2.0, 0.0, -0.0, 0.0, 1.0, 0.0, 0.0, 0.0, -1.0, 0.0, 1.0, 1.0]
+  count = each(0..=9)
+  expect best(rows, [1.0, 0.0], :distance, count) == [3, 0, 1, 2, 4, 6, 5].first_items(count)
+  expect best(rows, [1.0, 0.0], :dot_product, count) == [1, 3, 6, 0, 2, 4, 5].first_items(count)
+  expect best(rows, [1.0, 0.0], :cosine, count) == [1, 3, 6, 5].first_items(count)
+}
+
 test "a row of zeros doesn't take the place of a negative cosine" {
   expect best([0.0, -0.0, -1.0, 0.0, 0.0, 0.0, -1.0, 1.0], [1.0, 0.0], :cosine, 1) == [3]
   expect best([0.0, -0.0], [1.0, 0.0], :cosine, 1).is_empty()

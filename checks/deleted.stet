@@ -1,0 +1,64 @@
+// Checks that deleted slots don't slow a search. It goes by CPU time, and takes the best of several
+// rounds, since other scripts run beside it.
+
+import half { F16 }
+import half_dot { Matrix, Measure }
+import random { Rng }
+import unix { Process }
+import ../internal/samples
+
+// A search may take this many times as long as every row's dot product.
+const max_ratio = 3.0
+
+fn main() {
+  var rng = random.new(1)
+  check_every_other_row(edit rng)
+}
+
+fn check_every_other_row(edit rng: Rng) {
+  entries = store(edit rng, List.filled_by(1_000_000, row => row % 2 == 0), 768)
+  (matrix, query) = (Matrix.new(entries, 768), samples.vector(edit rng, :embedding, 768))
+  rows = matrix.search(query, :distance, 10).map(hit => Int(hit.row))
+  if rows != List.filled_by(10, i => 2 * i) { panic("got {rows}, with the even rows deleted") }
+
+  Console.print("a million rows of 768, with the even ones deleted")
+  check_speed(matrix, query)
+}
+
+// A deleted row has zeros of both signs.
+fn store(edit rng: Rng, is_deleted: [Bool], columns: Size) -> List<F16> {
+  live = samples.vector(edit rng, :embedding, 1 << 22)
+  zeros = live.map(x => F16.from_bits(x.bits() & 0x8000))
+  var entries = List<F16>()
+  entries.reserve(is_deleted.size * columns)
+  for deleted in is_deleted {
+    start = rng.below(live.size - columns)
+    entries.extend(
+      if deleted { zeros[start..start + columns] } else { live[start..start + columns] }
+    )
+  }
+
+  entries
+}
+
+fn check_speed(matrix: Matrix, query: [F16]) {
+  for measure in Measure.all {
+    var dots = Int.max_value(), search = Int.max_value()
+    for _ in 0..5 {
+      start = cpu_micros()
+      _ = matrix.dots(query)
+      middle = cpu_micros()
+      _ = matrix.search(query, measure, 10)
+      (dots, search) = (min(dots, middle - start), min(search, cpu_micros() - middle))
+    }
+
+    ratio = F64(search) / F64(dots)
+    Console.print("  by {measure}: {ratio.to_fixed(1)} times as long as dots")
+    if ratio > max_ratio { panic("the search was too slow") }
+  }
+}
+
+fn cpu_micros() -> Int {
+  :ok(user, system, _) = Process.resource_usage() else panic("can't read the CPU time")
+  user + system
+}
