@@ -13,6 +13,12 @@ const max_ratio = 3.0
 fn main() {
   var rng = random.new(1)
   check_every_other_row(edit rng)
+  for (rows, columns) in [(200_000, 768), (1_000_000, 100), (10_000, 16_387)] {
+    // With only a few rows left, zeros are among the best by dot product too.
+    for share in [0.1, 0.9, 1.0 - 5.0 / F64(rows), 1.0] {
+      check_share(edit rng, rows, columns, share)
+    }
+  }
 }
 
 fn check_every_other_row(edit rng: Rng) {
@@ -23,6 +29,13 @@ fn check_every_other_row(edit rng: Rng) {
 
   Console.print("a million rows of 768, with the even ones deleted")
   check_speed(matrix, query)
+}
+
+fn check_share(edit rng: Rng, rows: Size, columns: Size, share: F64) {
+  is_deleted = List.filled_by(rows, _ => rng.chance(share))
+  entries = store(edit rng, is_deleted, columns)
+  Console.print("{rows} rows of {columns}, with {is_deleted.count(deleted => deleted)} deleted")
+  check_speed(Matrix.new(entries, columns), samples.vector(edit rng, :embedding, columns))
 }
 
 // A deleted row has zeros of both signs.
