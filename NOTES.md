@@ -46,7 +46,9 @@
   does so even if the count is 0, or the bad row wouldn't have been returned.
 - A search's answer doesn't depend on the processor or the number of cores.
 - The best 10 of a million ordinary rows of 768 take at most about three times as long as their dot
-  products do. A store full of exact ties takes seconds, not minutes.
+  products do, by any measure. That includes a store with any share of its rows deleted (all zeros).
+- A store full of exact ties takes seconds, not minutes, and so does one whose rows nearly tie by
+  cosine because they share a large offset.
 - The best 10 of 20 million rows take at most 0.5 GB beyond the store, which is 25 bytes a row, by
   any measure. A larger count adds memory in proportion to the count.
 - An estimate can be shown to 0 to 15 places, and any other number is refused before the estimate is

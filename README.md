@@ -171,7 +171,8 @@ by reading its text back (proofs/reading.stet).
 - The proofs of `to_fixed` read an `F32`'s bits as the right number. They follow IEEE 754, and the
   tests compare that with the float itself at every exponent.
 - The text of each failure.
-- A search's memory. test/memory.sh measures it on stores of ties and near ties.
+- A search's memory, which test/memory.sh measures on stores of ties and near ties, and its speed
+  with deleted slots, which test/deleted.sh times.
 - That the optimized, threaded code does what the source says. test/large.sh compares it with exact
   integer arithmetic, on 2 million rows and on 100 million entries, with and without AVX-512.
   test/search.sh does the same for cosines, distances and searches, on a million rows and 10 million
@@ -190,10 +191,11 @@ a 4-core Xeon with AVX-512, from `stet build bench/main.stet -o tmp/bench && tmp
 
 A search for the best 10 of a million rows of 768 takes this long, as a multiple of the time for
 `dots`. Rows that tie or nearly tie for a place need exact arithmetic, and so do all that are
-returned, so a large count is slower too.
+returned, so a large count is slower too. Deleted slots don't, since rows of zeros are only read
+once more. Rows with a large shared offset, such as 1000 plus unit noise, nearly tie by cosine.
 
-| Measure | Ordinary rows | All rows equal |
-|-|-:|-:|
-| `:dot_product` | 1.1 | 6 |
-| `:cosine` | 1.8 | 11 |
-| `:distance` | 1.4 | 10 |
+| Measure | Ordinary rows | Half deleted | All deleted | All rows equal |
+|-|-:|-:|-:|-:|
+| `:dot_product` | 1.1 | 1.1 | 2.0 | 7 |
+| `:cosine` | 1.8 | 1.8 | 1.6 | 13 |
+| `:distance` | 1.4 | 2.0 | 2.5 | 12 |

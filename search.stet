@@ -190,9 +190,29 @@ fn Matrix.keep_best(
 ) {
   require query.size == @columns, count >= 0
 
-  best.append(parallel.map(rows, row => Contender { row, merit: measure.merit(@row(row), query) }))
+  hopefuls = @without_late_zeros(rows, count)
+  best.append(parallel.map(hopefuls, row => Contender {
+    row,
+    merit: measure.merit(@row(row), query),
+  }))
+
   best.sort_with(comes_before)
   best.truncate(count)
+}
+
+// Rows of zeros all tie, so only the first `count` of them can be among the best. It's much faster
+// to see that a row is zeros than to work out its exact score.
+fn Matrix.without_late_zeros(self, rows: [Size], count: Int) -> List<Size> {
+  if rows.size <= count { return copy rows }
+
+  are_zeros = parallel.map(rows, row => merits.is_all_zeros(@row(row)))
+  var kept = List<Size>(), zeros = 0
+  for i, row in rows {
+    if are_zeros[i] { zeros += 1 }
+    if not are_zeros[i] or zeros <= count { kept.push(row) }
+  }
+
+  kept
 }
 
 fn comes_before(a: Contender, b: Contender) -> Bool {

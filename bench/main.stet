@@ -20,6 +20,7 @@ fn main() {
 
   time_long_vectors(entries)
   time_ties(entries[..768])
+  for percent in [50, 100] { time_deleted(edit rng, entries, percent) }
 }
 
 fn time_matrix(matrix: Matrix, query: List<F16>) {
@@ -62,6 +63,16 @@ fn time_ties(row: [F16]) {
 
   Console.print("{matrix.rows.with_commas()} equal rows of {matrix.columns}")
   Console.print(report.text())
+}
+
+fn time_deleted(edit rng: random.Rng, live: [F16], percent: Int) {
+  var entries = copy live
+  for start in 0..entries.size by 768 {
+    if rng.below(100) < percent { entries[start..start + 768].fill(F16.from_bits(0)) }
+  }
+
+  Console.print("With {percent}% deleted:")
+  time_matrix(Matrix.new(entries, 768), samples.vector(edit rng, :embedding, 768))
 }
 
 fn plain_dot(a: [F16], b: [F16]) -> F32 {

@@ -8,7 +8,7 @@ import unix { Process }
 import ../internal/samples
 
 // A search may take this many times as long as every row's dot product.
-const max_ratio = 3.0
+const max_ratio = 3
 
 fn main() {
   var rng = random.new(1)
@@ -57,7 +57,9 @@ fn store(edit rng: Rng, is_deleted: [Bool], columns: Size) -> List<F16> {
 fn check_speed(matrix: Matrix, query: [F16]) {
   for measure in Measure.all {
     var dots = Int.max_value(), search = Int.max_value()
-    for _ in 0..5 {
+    for round in 0..40 {
+      if round >= 5 and search <= max_ratio * dots { break }  // A busy machine gets more rounds.
+
       start = cpu_micros()
       _ = matrix.dots(query)
       middle = cpu_micros()
@@ -65,9 +67,9 @@ fn check_speed(matrix: Matrix, query: [F16]) {
       (dots, search) = (min(dots, middle - start), min(search, cpu_micros() - middle))
     }
 
-    ratio = F64(search) / F64(dots)
-    Console.print("  by {measure}: {ratio.to_fixed(1)} times as long as dots")
-    if ratio > max_ratio { panic("the search was too slow") }
+    ratio = (F64(search) / F64(dots)).to_fixed(1)
+    Console.print("  by {measure}: {ratio} times as long as dots")
+    if search > max_ratio * dots { panic("the search was too slow") }
   }
 }
 

@@ -49,6 +49,13 @@ pub fn by_cosine(row: [F16], query: [F16]) -> Integer {
   Integer.from_sign_and_magnitude(dot.negative, division.quotient)
 }
 
+// Such a row has a merit of 0 by every measure.
+pub simd fn is_all_zeros(row: [F16]) -> Bool {
+  claim result == row.all(exact.is_zero)
+
+  row.all(x => (x.bits() & 0x7fff) == 0)
+}
+
 // Nat.mul is recursive, which would stop a program that says `must not panic` from searching. The
 // square is always under this modulus.
 fn square(n: Nat) -> Nat {
