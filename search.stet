@@ -134,15 +134,46 @@ fn Matrix.best_rows(
 
   cutoff = find_cutoff(estimates, measure, count)
   var best = List<Contender>(), batch = List<Size>()
+  spec var ranked: [Size] = []
   for row, estimate in estimates {
+    invariant are_contenders(ranked + batch, estimates[..row], measure, cutoff)
+    invariant if have_ranges(estimates, measure) {
+      count_sure(ranked + batch, estimates, measure, cutoff)
+        == estimates[..row].count(each => measure.is_sure_of(each, cutoff))
+    }
+
+    invariant is_shortlist(best, merit_of, count),
+      stand_in_for(rows_of(best), ranked, merit_of, count)
+    invariant row < @rows or batch.is_empty()
+    invariant ranked.size + batch.size <= row
+
+    spec contenders = ranked + batch
     if measure.ranks(estimate) and measure.at_best(estimate) >= cutoff { batch.push(row) }
-    if batch.size - batch_surplus == count {
+    proof contenders_grow(contenders, ranked + batch, estimates, measure, cutoff, row)
+    if batch.size - batch_surplus == count or row == @rows - 1 {
+      spec before = rows_of(best)
+      proof batch_is_later(before, ranked, batch, merit_of, count)
       @keep_best(edit best, batch, query, measure, count)
+      proof stand_ins_chain(rows_of(best), before, ranked, batch, merit_of, count)
+      spec ranked = ranked + batch
       batch.clear()
     }
   }
 
-  @keep_best(edit best, batch, query, measure, count)
+  prove batch.is_empty()
+  prove every each in ranked { 0 <= each < @rows }
+  prove are_contenders(ranked, estimates, measure, cutoff)
+  prove if have_ranges(estimates, measure) {
+    count_sure(ranked, estimates, measure, cutoff)
+      == estimates.count(each => measure.is_sure_of(each, cutoff))
+  }
+
+  prove if are_sound(estimates, measure, merit_of) {
+    leaves_out_worse(rows_of(best), estimates, measure, merit_of, count)
+  } by {
+    stand_ins_are_best(rows_of(best), ranked, estimates, measure, merit_of, cutoff, count)
+  }
+
   best.map(contender => contender.row)
 }
 
@@ -188,26 +219,42 @@ fn Matrix.keep_best(
   measure: Measure,
   count: Int,
 ) {
+  spec merit_of = @true_merits(query, measure)
+
   require query.size == @columns, count >= 0
+  proved require is_shortlist(best, merit_of, count), follow(rows, rows_of(best), @rows)
+
+  claim is_shortlist(best, merit_of, count)
+  claim stand_in_for(rows_of(best), rows_of(old best) + rows, merit_of, count)
 
   hopefuls = @without_late_zeros(rows, count)
-  best.append(parallel.map(hopefuls, row => Contender {
-    row,
-    merit: measure.merit(@row(row), query),
-  }))
-
+  proof zeros_tie(self, query, measure)
+  proof early_rows_stand_in(self, rows, merit_of, count)
+  newcomers =
+    parallel.map(hopefuls, row => Contender { row, merit: measure.merit(@row(row), query) })
+  prove rows_of(newcomers) == hopefuls and have_merits(newcomers, merit_of)
+  spec added = newcomers
+  best.append(newcomers)
   best.sort_with(comes_before)
+  proof sorting_finds_best(best, old best, added, rows, merit_of, count)
   best.truncate(count)
 }
 
 // Rows of zeros all tie, so only the first `count` of them can be among the best. It's much faster
 // to see that a row is zeros than to work out its exact score.
 fn Matrix.without_late_zeros(self, rows: [Size], count: Int) -> List<Size> {
+  proved require every row in rows { row < @rows }
+
+  claim result == @early_rows(rows, count)
+
   if rows.size <= count { return copy rows }
 
   are_zeros = parallel.map(rows, row => merits.is_all_zeros(@row(row)))
   var kept = List<Size>(), zeros = 0
   for i, row in rows {
+    invariant kept == @early_rows(rows[..i], count)
+    invariant zeros == rows[..i].count(each => @is_deleted(each))
+
     if are_zeros[i] { zeros += 1 }
     if not are_zeros[i] or zeros <= count { kept.push(row) }
   }

@@ -104,25 +104,296 @@ spec fn leaves_out_worse(
   }
 }
 
-proof fn first_rows_are_best(
-  rows: [Size],
+spec fn rows_of(contenders: [Contender]) -> [Size] { contenders.map(contender => contender.row) }
+
+spec fn have_merits(contenders: [Contender], merit_of: [Int]) -> Bool {
+  every contender in contenders {
+    contender.row < merit_of.size and contender.merit.value() == merit_of[contender.row]
+  }
+}
+
+spec fn is_shortlist(best: [Contender], merit_of: [Int], count: Int) -> Bool {
+  best.size <= count and have_merits(best, merit_of) and is_in_order(merit_of, rows_of(best))
+}
+
+spec fn are_distinct(contenders: [Contender]) -> Bool {
+  every i in 0..contenders.size {
+    every j in 0..i { contenders[j].row != contenders[i].row }
+  }
+}
+
+// Says that `rows` rise, from after all the earlier ones to before `end`.
+spec fn follow(rows: [Size], earlier: [Size], end: Int) -> Bool {
+  is_rising(rows) and every row in rows {
+    row < end and every other in earlier { other < row }
+  }
+}
+
+spec fn count_ahead(rows: [Size], row: Int, merit_of: [Int]) -> Int {
+  rows.count(other => is_ahead(merit_of, other, row))
+}
+
+spec fn are_among(kept: [Size], all: [Size]) -> Bool {
+  every row in kept {
+    any other in all { other == row }
+  }
+}
+
+// Says that a search for `count` rows loses nothing by going on with just those that are kept. A
+// row is only dropped if that many stay ahead of it, and dropping it moves no other row into the
+// best.
+spec fn stand_in_for(kept: [Size], all: [Size], merit_of: [Int], count: Int) -> Bool {
+  opaque
+
+  are_among(kept, all)
+    and (every row in all {
+      count_ahead(kept, row, merit_of) >= count or any other in kept { other == row }
+    })
+    and every row in 0..merit_of.size {
+      count_ahead(kept, row, merit_of) >= min(count, count_ahead(all, row, merit_of))
+    }
+}
+
+proof fn stand_ins_pass_on(few: [Size], more: [Size], all: [Size], merit_of: [Int], count: Int) {
+  require stand_in_for(few, more, merit_of, count), stand_in_for(more, all, merit_of, count)
+
+  claim stand_in_for(few, all, merit_of, count)
+}
+
+proof fn stand_ins_join(
+  left: [Size],
+  all_left: [Size],
+  right: [Size],
+  all_right: [Size],
+  merit_of: [Int],
+  count: Int,
+) {
+  require stand_in_for(left, all_left, merit_of, count),
+    stand_in_for(right, all_right, merit_of, count)
+
+  claim stand_in_for(left + right, all_left + all_right, merit_of, count)
+
+  prove every row in 0..merit_of.size {
+    count_ahead(left + right, row, merit_of)
+        == count_ahead(left, row, merit_of) + count_ahead(right, row, merit_of)
+      and count_ahead(all_left + all_right, row, merit_of)
+        == count_ahead(all_left, row, merit_of) + count_ahead(all_right, row, merit_of)
+  }
+}
+
+proof fn stand_ins_chain(
+  after: [Size],
+  before: [Size],
   ranked: [Size],
+  batch: [Size],
+  merit_of: [Int],
+  count: Int,
+) {
+  require stand_in_for(before, ranked, merit_of, count),
+    stand_in_for(after, before + batch, merit_of, count)
+
+  claim stand_in_for(after, ranked + batch, merit_of, count)
+
+  stand_ins_join(before, ranked, batch, batch, merit_of, count)
+  stand_ins_pass_on(after, before + batch, ranked + batch, merit_of, count)
+}
+
+proof fn contenders_grow(
+  before: [Size],
+  after: [Size],
+  estimates: [Estimate],
+  measure: Measure,
+  cutoff: F64,
+  row: Size,
+) {
+  require row < estimates.size, are_contenders(before, estimates[..row], measure, cutoff)
+  require after == if measure.may_reach(estimates[row], cutoff) { before + [row] } else { before }
+
+  claim are_contenders(after, estimates[..row + 1], measure, cutoff)
+}
+
+proof fn batch_is_later(best: [Size], ranked: [Size], batch: [Size], merit_of: [Int], count: Int) {
+  require stand_in_for(best, ranked, merit_of, count),
+    is_rising(ranked + batch),
+    every row in ranked + batch { row < merit_of.size }
+
+  claim follow(batch, best, merit_of.size)
+
+  prove every i in 0..batch.size { batch[i] == (ranked + batch)[ranked.size + i] }
+  prove every i in 0..ranked.size { ranked[i] == (ranked + batch)[i] }
+}
+
+spec fn Matrix.is_deleted(self, row: Int) -> Bool {
+  0 <= row < @rows and @row(row).all(exact.is_zero)
+}
+
+// These are the rows, without any row of zeros that comes after `count` others.
+spec fn Matrix.early_rows(self, rows: [Size], count: Int) -> [Size] {
+  last = rows.last() else return []
+  earlier = rows[..rows.size - 1]
+  is_late = @is_deleted(last) and earlier.count(row => @is_deleted(row)) >= count
+  @early_rows(earlier, count) + if is_late { [] } else { [last] }
+}
+
+spec fn Matrix.zeros_tie(self, merit_of: [Int]) -> Bool {
+  merit_of.size == @rows and every row in 0..@rows { not @is_deleted(row) or merit_of[row] == 0 }
+}
+
+proof fn zeros_tie(matrix: Matrix, query: [F16], measure: Measure) {
+  require query.size == matrix.columns
+
+  claim matrix.zeros_tie(matrix.true_merits(query, measure))
+
+  prove every row in 0..matrix.rows {
+    not matrix.is_deleted(row) or measure.true_merit(matrix.row(row), query) == 0
+  } by {
+    true_order.dot_is_in_range(matrix.row(row), query)
+  }
+}
+
+proof fn early_rows_stand_in(matrix: Matrix, rows: [Size], merit_of: [Int], count: Int) {
+  require count >= 0, is_rising(rows), matrix.zeros_tie(merit_of)
+  decreases rows.size
+
+  spec kept = matrix.early_rows(rows, count)
+  claim is_rising(kept), stand_in_for(kept, rows, merit_of, count)
+  claim kept.count(row => matrix.is_deleted(row))
+    == min(count, rows.count(row => matrix.is_deleted(row)))
+
+  if rows.last() is some(last) {
+    earlier = rows[..rows.size - 1]
+    before = matrix.early_rows(earlier, count)
+    early_rows_stand_in(matrix, earlier, merit_of, count)
+    prove rows == earlier + [last]
+    prove every row in before { row < last }
+    if matrix.is_deleted(last) and earlier.count(row => matrix.is_deleted(row)) >= count {
+      prove kept == before
+      prove count_ahead(before, last, merit_of) >= before.count(row => matrix.is_deleted(row))
+      beaten_row_can_go(before, last, merit_of, count)
+      stand_ins_chain(before, before, earlier, [last], merit_of, count)
+    } else {
+      prove kept == before + [last]
+      stand_ins_join(before, earlier, [last], [last], merit_of, count)
+    }
+  }
+}
+
+proof fn beaten_row_can_go(kept: [Size], beaten: Size, merit_of: [Int], count: Int) {
+  require count_ahead(kept, beaten, merit_of) >= count
+
+  claim stand_in_for(kept, kept + [beaten], merit_of, count)
+
+  prove every row in 0..merit_of.size {
+    not is_ahead(merit_of, beaten, row)
+      or count_ahead(kept, row, merit_of) >= count_ahead(kept, beaten, merit_of)
+  }
+}
+
+proof fn sorting_finds_best(
+  sorted: [Contender],
+  best: [Contender],
+  newcomers: [Contender],
+  rows: [Size],
+  merit_of: [Int],
+  count: Int,
+) {
+  require count >= 0, is_shortlist(best, merit_of, count), have_merits(newcomers, merit_of)
+  require follow(rows, rows_of(best), merit_of.size), is_rising(rows_of(newcomers))
+  require stand_in_for(rows_of(newcomers), rows, merit_of, count)
+  require is_permutation(sorted, best + newcomers), sorted.sorted(comes_before)
+
+  spec first = sorted[..min(count, sorted.size)]
+  claim is_shortlist(first, merit_of, count),
+    stand_in_for(rows_of(first), rows_of(best) + rows, merit_of, count)
+
+  joined = best + newcomers
+  newcomers_join(best, newcomers, rows, merit_of, count)
+  sorting_ranks(sorted, joined, merit_of, count)
+  first_stand_in(first, sorted, merit_of, count)
+  stand_ins_pass_on(rows_of(first), rows_of(sorted), rows_of(joined), merit_of, count)
+  stand_ins_pass_on(rows_of(first), rows_of(joined), rows_of(best) + rows, merit_of, count)
+}
+
+proof fn newcomers_join(
+  best: [Contender],
+  newcomers: [Contender],
+  rows: [Size],
+  merit_of: [Int],
+  count: Int,
+) {
+  require is_shortlist(best, merit_of, count), have_merits(newcomers, merit_of)
+  require follow(rows, rows_of(best), merit_of.size), is_rising(rows_of(newcomers))
+  require stand_in_for(rows_of(newcomers), rows, merit_of, count)
+
+  claim have_merits(best + newcomers, merit_of), are_distinct(best + newcomers)
+  claim stand_in_for(rows_of(best + newcomers), rows_of(best) + rows, merit_of, count)
+
+  prove rows_of(best + newcomers) == rows_of(best) + rows_of(newcomers)
+
+  stand_ins_join(rows_of(best), rows_of(best), rows_of(newcomers), rows, merit_of, count)
+  prove every i in 0..best.size {
+    every j in 0..newcomers.size { rows_of(best)[i] < rows_of(newcomers)[j] }
+  }
+}
+
+proof fn sorting_ranks(sorted: [Contender], before: [Contender], merit_of: [Int], count: Int) {
+  require have_merits(before, merit_of), are_distinct(before), is_permutation(sorted, before)
+  require sorted.sorted(comes_before)
+
+  claim have_merits(sorted, merit_of), is_in_order(merit_of, rows_of(sorted))
+  claim stand_in_for(rows_of(sorted), rows_of(before), merit_of, count)
+
+  permutation_map(sorted, before, contender => contender.row)
+  prove are_distinct(sorted)
+  prove have_merits(sorted, merit_of)
+  prove every row in 0..merit_of.size {
+    count_ahead(rows_of(sorted), row, merit_of) == count_ahead(rows_of(before), row, merit_of)
+  }
+}
+
+proof fn first_stand_in(best: [Contender], sorted: [Contender], merit_of: [Int], count: Int) {
+  require count >= 0, have_merits(sorted, merit_of), is_in_order(merit_of, rows_of(sorted))
+  require identical(best, sorted[..min(count, sorted.size)])
+
+  claim is_shortlist(best, merit_of, count),
+    stand_in_for(rows_of(best), rows_of(sorted), merit_of, count)
+
+  prove rows_of(best) == rows_of(sorted)[..min(count, sorted.size)]
+
+  first_rows_stand_in(rows_of(sorted), merit_of, count)
+}
+
+proof fn first_rows_stand_in(rows: [Size], merit_of: [Int], count: Int) {
+  require count >= 0, is_in_order(merit_of, rows)
+  decreases rows.size
+
+  claim stand_in_for(rows[..min(count, rows.size)], rows, merit_of, count)
+
+  if rows.size > count {
+    (earlier, last) = (rows[..rows.size - 1], rows[rows.size - 1])
+    first_rows_stand_in(earlier, merit_of, count)
+    prove earlier[..count] == rows[..count] and rows == earlier + [last]
+    prove count_ahead(rows[..count], last, merit_of) == count
+    beaten_row_can_go(rows[..count], last, merit_of, count)
+    stand_ins_chain(rows[..count], rows[..count], earlier, [last], merit_of, count)
+  }
+}
+
+proof fn stand_ins_are_best(
+  best: [Size],
+  contenders: [Size],
   estimates: [Estimate],
   measure: Measure,
   merit_of: [Int],
   cutoff: F64,
   count: Int,
 ) {
-  require count >= 0,
-    are_sound(estimates, measure, merit_of),
-    is_cutoff(cutoff, estimates, measure, count)
-  require are_contenders(rows, estimates, measure, cutoff),
-    is_permutation(ranked, rows),
-    is_in_order(merit_of, ranked)
-  require count_sure(rows, estimates, measure, cutoff)
+  require best.size <= count, stand_in_for(best, contenders, merit_of, count)
+  require are_sound(estimates, measure, merit_of), is_cutoff(cutoff, estimates, measure, count)
+  require are_contenders(contenders, estimates, measure, cutoff)
+  require count_sure(contenders, estimates, measure, cutoff)
     == estimates.count(estimate => measure.is_sure_of(estimate, cutoff))
 
-  spec best = ranked[..min(count, ranked.size)]
   claim leaves_out_worse(best, estimates, measure, merit_of, count)
 
   prove every row in 0..estimates.size {
@@ -130,39 +401,52 @@ proof fn first_rows_are_best(
       best.size == count and every found in best { is_ahead(merit_of, found, row) }
     }
   } by {
-    // A contender that's left out was sorted after all of the best.
     if not measure.may_reach(estimates[row], cutoff) {
-      sure_rows_beat(ranked, estimates, measure, merit_of, cutoff, count, row)
+      prove cutoff >= -1e40
+      sure_rows_beat(contenders, estimates, measure, merit_of, cutoff, row)
     }
+
+    dropped_row_is_behind(best, contenders, merit_of, count, row)
   }
 }
 
-// Enough rows are sure to reach the cutoff that one of them is no earlier than any of the best.
+proof fn dropped_row_is_behind(best: [Size], all: [Size], merit_of: [Int], count: Int, row: Int) {
+  require best.size <= count, stand_in_for(best, all, merit_of, count)
+  require count_ahead(all, row, merit_of) >= count or any other in all { other == row }
+  require 0 <= row < merit_of.size, not any found in best { found == row }
+
+  claim best.size == count, every found in best { is_ahead(merit_of, found, row) }
+
+  prove count_ahead(best, row, merit_of) >= count
+
+  all_are_ahead(best, row, merit_of)
+}
+
+proof fn all_are_ahead(rows: [Size], row: Int, merit_of: [Int]) {
+  require count_ahead(rows, row, merit_of) >= rows.size
+
+  claim count_ahead(rows, row, merit_of) == rows.size,
+    every other in rows { is_ahead(merit_of, other, row) }
+}
+
+// Each row that's sure to reach the cutoff is ahead of one that can't.
 proof fn sure_rows_beat(
-  ranked: [Size],
+  rows: [Size],
   estimates: [Estimate],
   measure: Measure,
   merit_of: [Int],
   cutoff: F64,
-  count: Int,
   row: Int,
 ) {
-  require are_sound(estimates, measure, merit_of), is_in_order(merit_of, ranked)
-  require 0 <= count <= count_sure(ranked, estimates, measure, cutoff)
+  require are_sound(estimates, measure, merit_of)
   require 0 <= row < estimates.size,
     measure.ranks(estimates[row]),
     measure.at_best(estimates[row]) < cutoff
-  decreases ranked.size
+  decreases rows.size
 
-  claim count <= ranked.size, every i in 0..count { is_ahead(merit_of, ranked[i], row) }
+  claim count_ahead(rows, row, merit_of) >= count_sure(rows, estimates, measure, cutoff)
 
-  if count > 0 {
-    last = ranked[ranked.size - 1]
-    if last < estimates.size and measure.is_sure_of(estimates[last], cutoff) {
-      // The last row beats this one, and all the others are ahead of the last.
-      prove merit_of[row] < merit_of[last]
-    } else {
-      sure_rows_beat(ranked[..ranked.size - 1], estimates, measure, merit_of, cutoff, count, row)
-    }
+  if rows.size > 0 {
+    sure_rows_beat(rows[..rows.size - 1], estimates, measure, merit_of, cutoff, row)
   }
 }
