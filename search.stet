@@ -227,17 +227,23 @@ fn Matrix.keep_best(
   claim is_shortlist(best, merit_of, count)
   claim stand_in_for(rows_of(best), rows_of(old best) + rows, merit_of, count)
 
-  hopefuls = @without_late_zeros(rows, count)
   proof zeros_tie(self, query, measure)
   proof early_rows_stand_in(self, rows, merit_of, count)
-  newcomers =
-    parallel.map(hopefuls, row => Contender { row, merit: measure.merit(@row(row), query) })
-  prove rows_of(newcomers) == hopefuls and have_merits(newcomers, merit_of)
+  newcomers = @with_merits(@without_late_zeros(rows, count), query, measure)
   spec added = newcomers
   best.append(newcomers)
   best.sort_with(comes_before)
   proof sorting_finds_best(best, old best, added, rows, merit_of, count)
   best.truncate(count)
+}
+
+fn Matrix.with_merits(self, rows: [Size], query: [F16], measure: Measure) -> List<Contender> {
+  require query.size == @columns
+  proved require every row in rows { row < @rows }
+
+  claim rows_of(result) == rows, have_merits(result, @true_merits(query, measure))
+
+  parallel.map(rows, row => Contender { row, merit: measure.merit(@row(row), query) })
 }
 
 // Rows of zeros all tie, so only the first `count` of them can be among the best. It's much faster
