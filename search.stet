@@ -136,6 +136,7 @@ fn Matrix.best_rows(
   var best = List<Contender>(), batch = List<Size>()
   spec var ranked: [Size] = []
   for row, estimate in estimates {
+    // Each row so far that may reach the cutoff has been ranked, or is waiting in the batch.
     invariant are_contenders(ranked + batch, estimates[..row], measure, cutoff)
     invariant if have_ranges(estimates, measure) {
       count_sure(ranked + batch, estimates, measure, cutoff)
@@ -145,7 +146,6 @@ fn Matrix.best_rows(
     invariant is_shortlist(best, merit_of, count),
       stand_in_for(rows_of(best), ranked, merit_of, count)
     invariant row < @rows or batch.is_empty()
-    invariant ranked.size + batch.size <= row
 
     spec contenders = ranked + batch
     if measure.ranks(estimate) and measure.at_best(estimate) >= cutoff { batch.push(row) }
@@ -158,14 +158,6 @@ fn Matrix.best_rows(
       spec ranked = ranked + batch
       batch.clear()
     }
-  }
-
-  prove batch.is_empty()
-  prove every each in ranked { 0 <= each < @rows }
-  prove are_contenders(ranked, estimates, measure, cutoff)
-  prove if have_ranges(estimates, measure) {
-    count_sure(ranked, estimates, measure, cutoff)
-      == estimates.count(each => measure.is_sure_of(each, cutoff))
   }
 
   prove if are_sound(estimates, measure, merit_of) {

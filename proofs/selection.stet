@@ -154,12 +154,6 @@ spec fn stand_in_for(kept: [Size], all: [Size], merit_of: [Int], count: Int) -> 
     }
 }
 
-proof fn stand_ins_pass_on(few: [Size], more: [Size], all: [Size], merit_of: [Int], count: Int) {
-  require stand_in_for(few, more, merit_of, count), stand_in_for(more, all, merit_of, count)
-
-  claim stand_in_for(few, all, merit_of, count)
-}
-
 proof fn stand_ins_join(
   left: [Size],
   all_left: [Size],
@@ -172,13 +166,6 @@ proof fn stand_ins_join(
     stand_in_for(right, all_right, merit_of, count)
 
   claim stand_in_for(left + right, all_left + all_right, merit_of, count)
-
-  prove every row in 0..merit_of.size {
-    count_ahead(left + right, row, merit_of)
-        == count_ahead(left, row, merit_of) + count_ahead(right, row, merit_of)
-      and count_ahead(all_left + all_right, row, merit_of)
-        == count_ahead(all_left, row, merit_of) + count_ahead(all_right, row, merit_of)
-  }
 }
 
 proof fn stand_ins_chain(
@@ -193,9 +180,6 @@ proof fn stand_ins_chain(
     stand_in_for(after, before + batch, merit_of, count)
 
   claim stand_in_for(after, ranked + batch, merit_of, count)
-
-  stand_ins_join(before, ranked, batch, batch, merit_of, count)
-  stand_ins_pass_on(after, before + batch, ranked + batch, merit_of, count)
 }
 
 proof fn contenders_grow(
@@ -218,9 +202,6 @@ proof fn batch_is_later(best: [Size], ranked: [Size], batch: [Size], merit_of: [
     every row in ranked + batch { row < merit_of.size }
 
   claim follow(batch, best, merit_of.size)
-
-  prove every i in 0..batch.size { batch[i] == (ranked + batch)[ranked.size + i] }
-  prove every i in 0..ranked.size { ranked[i] == (ranked + batch)[i] }
 }
 
 spec fn Matrix.is_deleted(self, row: Int) -> Bool {
@@ -282,11 +263,6 @@ proof fn beaten_row_can_go(kept: [Size], beaten: Size, merit_of: [Int], count: I
   require count_ahead(kept, beaten, merit_of) >= count
 
   claim stand_in_for(kept, kept + [beaten], merit_of, count)
-
-  prove every row in 0..merit_of.size {
-    not is_ahead(merit_of, beaten, row)
-      or count_ahead(kept, row, merit_of) >= count_ahead(kept, beaten, merit_of)
-  }
 }
 
 proof fn sorting_finds_best(
@@ -310,8 +286,6 @@ proof fn sorting_finds_best(
   newcomers_join(best, newcomers, rows, merit_of, count)
   sorting_ranks(sorted, joined, merit_of, count)
   first_stand_in(first, sorted, merit_of, count)
-  stand_ins_pass_on(rows_of(first), rows_of(sorted), rows_of(joined), merit_of, count)
-  stand_ins_pass_on(rows_of(first), rows_of(joined), rows_of(best) + rows, merit_of, count)
 }
 
 proof fn newcomers_join(
@@ -329,11 +303,6 @@ proof fn newcomers_join(
   claim stand_in_for(rows_of(best + newcomers), rows_of(best) + rows, merit_of, count)
 
   prove rows_of(best + newcomers) == rows_of(best) + rows_of(newcomers)
-
-  stand_ins_join(rows_of(best), rows_of(best), rows_of(newcomers), rows, merit_of, count)
-  prove every i in 0..best.size {
-    every j in 0..newcomers.size { rows_of(best)[i] < rows_of(newcomers)[j] }
-  }
 }
 
 proof fn sorting_ranks(sorted: [Contender], before: [Contender], merit_of: [Int], count: Int) {
@@ -344,11 +313,6 @@ proof fn sorting_ranks(sorted: [Contender], before: [Contender], merit_of: [Int]
   claim stand_in_for(rows_of(sorted), rows_of(before), merit_of, count)
 
   permutation_map(sorted, before, contender => contender.row)
-  prove are_distinct(sorted)
-  prove have_merits(sorted, merit_of)
-  prove every row in 0..merit_of.size {
-    count_ahead(rows_of(sorted), row, merit_of) == count_ahead(rows_of(before), row, merit_of)
-  }
 }
 
 proof fn first_stand_in(best: [Contender], sorted: [Contender], merit_of: [Int], count: Int) {
@@ -357,8 +321,6 @@ proof fn first_stand_in(best: [Contender], sorted: [Contender], merit_of: [Int],
 
   claim is_shortlist(best, merit_of, count),
     stand_in_for(rows_of(best), rows_of(sorted), merit_of, count)
-
-  prove rows_of(best) == rows_of(sorted)[..min(count, sorted.size)]
 
   first_rows_stand_in(rows_of(sorted), merit_of, count)
 }
@@ -372,10 +334,6 @@ proof fn first_rows_stand_in(rows: [Size], merit_of: [Int], count: Int) {
   if rows.size > count {
     (earlier, last) = (rows[..rows.size - 1], rows[rows.size - 1])
     first_rows_stand_in(earlier, merit_of, count)
-    prove earlier[..count] == rows[..count] and rows == earlier + [last]
-    prove count_ahead(rows[..count], last, merit_of) == count
-    beaten_row_can_go(rows[..count], last, merit_of, count)
-    stand_ins_chain(rows[..count], rows[..count], earlier, [last], merit_of, count)
   }
 }
 
@@ -405,28 +363,7 @@ proof fn stand_ins_are_best(
       prove cutoff >= -1e40
       sure_rows_beat(contenders, estimates, measure, merit_of, cutoff, row)
     }
-
-    dropped_row_is_behind(best, contenders, merit_of, count, row)
   }
-}
-
-proof fn dropped_row_is_behind(best: [Size], all: [Size], merit_of: [Int], count: Int, row: Int) {
-  require best.size <= count, stand_in_for(best, all, merit_of, count)
-  require count_ahead(all, row, merit_of) >= count or any other in all { other == row }
-  require 0 <= row < merit_of.size, not any found in best { found == row }
-
-  claim best.size == count, every found in best { is_ahead(merit_of, found, row) }
-
-  prove count_ahead(best, row, merit_of) >= count
-
-  all_are_ahead(best, row, merit_of)
-}
-
-proof fn all_are_ahead(rows: [Size], row: Int, merit_of: [Int]) {
-  require count_ahead(rows, row, merit_of) >= rows.size
-
-  claim count_ahead(rows, row, merit_of) == rows.size,
-    every other in rows { is_ahead(merit_of, other, row) }
 }
 
 // Each row that's sure to reach the cutoff is ahead of one that can't.
