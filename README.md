@@ -84,7 +84,7 @@ range holds the exact answer, whether you read the numbers as exact decimals or 
 A `Match` is an object with `row` and `estimate`, and either type can be a field of your own.
 
 `json.decode<Estimate>(text)` gives back the same bits. Any other number is read as the nearest
-`F32`. It fails with a `json.Error` if a member is missing, isn't a number or is too large for an `F32`.
+`F32`. A member that's missing, isn't a number or is too large for an `F32` gives a `json.Error`.
 
 A hand-made estimate is written and read back as it is, even with a negative bound. An infinity or a
 NaN is then a string, as `json` has it for any float. To refuse those, pass
@@ -104,7 +104,8 @@ No call returns an estimate with an infinity, a NaN or a negative bound. If you 
 
 ## What's proved, and what's tested
 **Proved for every input:**
-- No call panics, except `row` when there's no such row.
+- No call panics, except `row` when there's no such row. Nor does writing an estimate or a list of
+  matches as JSON, or reading one from any bytes.
 - `dot`, `cosine`, `distance` and `dots` fail with `SizeMismatch` exactly when the lengths differ.
 - `search` refuses a negative count, then a query of the wrong length, then a query with an
   infinity or a NaN.

@@ -2,7 +2,8 @@
 // and can't be imported.
 
 import half { F16 }
-import ./half_dot { Estimate, cosine, distance, dot, norm }
+import json
+import ./half_dot { Estimate, Match, cosine, distance, dot, norm }
 import ./internal/exact
 import ./proofs/cosine_error { have_cosine }
 import ./proofs/difference_model
@@ -61,6 +62,16 @@ pub proof fn no_number_is_nearer_than_shown(estimate: Estimate, places: Int, oth
     shown = reading.of_count(reading.value_in(text, places))
     (shown - value).abs() <= (reading.of_count(other) - value).abs()
   }
+}
+
+// Neither a hand-made estimate nor bad JSON can crash a program.
+pub fn write_and_read_json(estimate: Estimate, found: [Match], text: [u8]) {
+  claim never panics
+
+  _ = json.encode(estimate)
+  _ = json.encode(found)
+  _ = json.decode<Estimate>(text) catch _ {}
+  _ = json.decode<List<Match>>(text) catch _ {}
 }
 
 // Says that `b` is `a` times the fraction p / q.
