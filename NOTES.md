@@ -54,8 +54,8 @@
 - An estimate can be shown to 0 to 15 places, and any other number is refused before the estimate is
   looked at. A tie goes away from zero, and a value that's shown as zero has no minus sign.
 - The bound that's shown is the smallest with that many places whose range holds all of the
-  estimate's own, so it takes in the value's rounding. To 0 places, 2.5 ± 0.75 is `3 ± 2`. A tiny norm
-  or distance may show as `0.00 ± 0.01`, but never as `0.00 ± 0.00`.
+  estimate's own, so it takes in the value's rounding. To 0 places, 2.5 ± 0.75 is `3 ± 2`. A tiny
+  norm or distance may show as `0.00 ± 0.01`, but never as `0.00 ± 0.00`.
 - Showing a hand-made estimate to a number of places is refused if it has an infinity, a NaN or a
   negative bound.
 - An estimate's JSON holds the exact answer whether it's read as exact decimals or in double

@@ -75,8 +75,8 @@ that. The arguments are at the top of internal/kernel.stet and internal/differen
 
 An `Estimate` prints its value with up to 17 digits, so the printed range holds the exact answer too.
 Printing `value` by itself, or writing it to JSON, rounds it again, by up to half the bound. A range
-that's written from the two fields in that way can just miss the exact answer. To export an estimate,
-write the whole of it as [JSON](#json).
+that's written from the two fields in that way can just miss the exact answer. To export an
+estimate, write the whole of it as [JSON](#json).
 
 ## JSON
 `json.encode(estimate)` writes an object such as `{"value":5,"bound":5.960464477539062e-7}`. Its

@@ -214,18 +214,29 @@ fn Matrix.keep_best(
   spec merit_of = @true_merits(query, measure)
 
   require query.size == @columns, count >= 0
-  proved require is_shortlist(best, merit_of, count), follow(rows, rows_of(best), @rows)
+  proved require every row in rows { row < @rows }
 
-  claim is_shortlist(best, merit_of, count)
-  claim stand_in_for(rows_of(best), rows_of(old best) + rows, merit_of, count)
+  // As a `proved require`, this would stop a program that says `must not panic` from searching.
+  spec is_ready = is_shortlist(old best, merit_of, count) and follow(rows, rows_of(old best), @rows)
+  claim if is_ready {
+    is_shortlist(best, merit_of, count)
+      and stand_in_for(rows_of(best), rows_of(old best) + rows, merit_of, count)
+  }
 
-  proof zeros_tie(self, query, measure)
-  proof early_rows_stand_in(self, rows, merit_of, count)
   newcomers = @with_merits(@without_late_zeros(rows, count), query, measure)
   spec added = newcomers
   best.append(newcomers)
   best.sort_with(comes_before)
-  proof sorting_finds_best(best, old best, added, rows, merit_of, count)
+  spec first = best[..min(count, best.size)]
+  prove if is_ready {
+    is_shortlist(first, merit_of, count)
+      and stand_in_for(rows_of(first), rows_of(old best) + rows, merit_of, count)
+  } by {
+    zeros_tie(self, query, measure)
+    early_rows_stand_in(self, rows, merit_of, count)
+    sorting_finds_best(best, old best, added, rows, merit_of, count)
+  }
+
   best.truncate(count)
 }
 
@@ -235,7 +246,11 @@ fn Matrix.with_merits(self, rows: [Size], query: [F16], measure: Measure) -> Lis
 
   claim rows_of(result) == rows, have_merits(result, @true_merits(query, measure))
 
-  parallel.map(rows, row => Contender { row, merit: measure.merit(@row(row), query) })
+  // With `parallel.map`, this claim's proof is too long for a program that says `must not panic`.
+  parallel.filled_by(rows.size, i => Contender {
+    row: rows[i],
+    merit: measure.merit(@row(rows[i]), query),
+  })
 }
 
 // Rows of zeros all tie, so only the first `count` of them can be among the best. It's much faster
@@ -243,7 +258,7 @@ fn Matrix.with_merits(self, rows: [Size], query: [F16], measure: Measure) -> Lis
 fn Matrix.without_late_zeros(self, rows: [Size], count: Int) -> List<Size> {
   proved require every row in rows { row < @rows }
 
-  claim result == @early_rows(rows, count)
+  claim result == @early_rows(rows, count), every row in result { row < @rows }
 
   if rows.size <= count { return copy rows }
 
