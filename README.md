@@ -47,10 +47,14 @@ For a demo of a search, run `stet build examples/search.stet -o tmp/search && tm
 | `estimate.to_fixed(places)` | Text such as `0.1820 ± 0.0001` | `BadPlaces { places }` unless it's 0 to 15, or else `BadEstimate` |
 | `json.encode(x)`, `json.decode<T>(text)` | The JSON of an `Estimate` or a `Match`, and back | `json.Error`, from `decode` |
 
+An infinity or a NaN fails the call, which says where the first one is. One such entry fails a whole
+matrix call, even a search that wouldn't have returned its row.
+
 ## Search
 The measure is `:dot_product`, `:cosine` or `:distance`. A search returns the `count` rows with the
 largest dot product or cosine, or the smallest distance, best first, or all the rows if there are
-fewer. By cosine it passes over rows of zeros, which stores use for deleted slots.
+fewer. By cosine it passes over rows of zeros, which stores use for deleted slots. The other measures
+rank them like any row.
 
 The exact real scores decide, and of rows that tie, the lower row number comes first. So keep the
 order that you're given: estimates may be equal, or even slightly out of order, where the exact
@@ -80,7 +84,8 @@ estimate, write the whole of it as [JSON](#json).
 
 ## JSON
 `json.encode(estimate)` writes an object such as `{"value":5,"bound":5.960464477539062e-7}`. Its
-range holds the exact answer, whether you read the numbers as exact decimals or in double precision.
+range holds the exact answer, whether you read the numbers as exact decimals or in double precision,
+where it's just the estimate's own range.
 A `Match` is an object with `row` and `estimate`, and either type can be a field of your own.
 
 `json.decode<Estimate>(text)` gives back the same bits. Any other number is read as the nearest
@@ -97,7 +102,8 @@ away from zero, and a zero has no minus sign.
 
 The range that's shown still holds the exact answer. Its bound is the estimate's own, plus however
 far rounding moved the value, rounded up. So to 0 places, 2.5 ± 0.5 is `3 ± 1` and 2.5 ± 0.75 is
-`3 ± 2`. With few places, the bound that you see is mostly that rounding.
+`3 ± 2`. With few places, the bound that you see is mostly that rounding. A tiny norm or distance may
+show as `0.00 ± 0.01`, but never as `0.00 ± 0.00`.
 
 No call returns an estimate with an infinity, a NaN or a negative bound. If you make one by hand,
 `to_fixed` fails with `BadEstimate`.
