@@ -1,7 +1,7 @@
 import big { Integer }
 import half { F16 }
 import half_dot { BadEstimate, Estimate, Match, Matrix, cosine, distance, dot, norm }
-import json
+import json { Json }
 import random
 import ../internal/exact
 import ../internal/samples { Kind }
@@ -104,6 +104,36 @@ test "a search's matches are written as a list of objects, and read back" {
   expect json.decode<List<Match>>(text) == found
 }
 
+test "a search that finds nothing is written as an empty list, and read back" {
+  entries = halves([0.0, 0.0, -0.0, 0.0])
+  text = json.encode(Matrix.new(entries, 2).search(halves([1.0, 0.0]), :cosine, 3))
+  expect text == "[]"
+  expect json.decode<List<Match>>(text).is_empty()
+}
+
+test "a cosine that's been read back can be shown to a number of places" {
+  text = json.encode(cosine(halves([3.0, 4.0]), halves([4.0, 3.0])))
+  expect text == `{"value":0.9599999785423279,"bound":1.1920928955078125e-7}`
+
+  back = json.decode<Estimate>(text)
+  expect back.to_fixed(2) == "0.96 ± 0.01"
+  expect back.to_fixed(8) == "0.95999998 ± 0.00000013"
+}
+
+data Measured is Json { name: Text, length: Estimate }
+
+test "an estimate can be a field of a user's own record" {
+  measured = Measured { name: "a", length: norm(halves([3.0, 4.0])) }
+  text = json.encode(measured)
+  expect text == `{"name":"a","length":{"value":5,"bound":5.960464477539062e-7}}`
+  expect json.decode<Measured>(text) == measured
+}
+
+test "a match's members can be read in any order" {
+  expect json.decode<Match>(`{"estimate":{"bound":0.5,"value":-0.25},"row":4}`)
+    == Match { row: 4, estimate: Estimate { value: -0.25, bound: 0.5 } }
+}
+
 test "an estimate can be read from anyone's JSON" {
   expect json.decode<Estimate>(`{"value":2.5,"bound":0.5}`).to_fixed(0) == "3 ± 1"
   expect json.decode<Estimate>(` { "bound": 5E-1, "note": [], "value": 25e-1 } `)
@@ -149,6 +179,11 @@ test "so is a bad match" {
     (`{"row":1}`, "estimate"),
   )
   expect json.decode<Match>(text) fails json.Error { path, .. }
+}
+
+test "so is an estimate that repeats a member, or has more text after it" {
+  text = each(`{"value":1,"value":2,"bound":1}`, `{"value":1,"bound":1} x`)
+  expect json.decode<Estimate>(text) fails json.Error { .. }
 }
 
 test "any hand-made estimate is written, and reads back as it was" (value: F32, bound: F32) {

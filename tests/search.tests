@@ -1,6 +1,6 @@
 import half { F16 }
 import half_dot {
-  Matrix, Measure, NegativeCount, NotFinite, RowNotFinite, SizeMismatch, ZeroVector,
+  Estimate, Matrix, Measure, NegativeCount, NotFinite, RowNotFinite, SizeMismatch, ZeroVector,
 }
 import random
 import ../internal/exact
@@ -85,6 +85,38 @@ test "rows of zeros are ranked like any other, except by cosine" {
   expect best(rows, [1.0, 0.0], :distance, count) == [3, 0, 1, 2, 4, 6, 5].first_items(count)
   expect best(rows, [1.0, 0.0], :dot_product, count) == [1, 3, 6, 0, 2, 4, 5].first_items(count)
   expect best(rows, [1.0, 0.0], :cosine, count) == [1, 3, 6, 5].first_items(count)
+}
+
+// Returns 40,000 rows, which take three batches. All but two of them are zeros.
+fn mostly_deleted() -> List<F32> {
+  var rows = List.filled(2 * 40_000, F32(0))
+  (rows[2 * 16_390], rows[2 * 39_999]) = (3.0, 1.0)
+  rows
+}
+
+test "so they are when they fill several batches" {
+  set_time_limit(120s)
+
+  rows = mostly_deleted()
+  expect best(rows, [1.0, 0.0], :distance, 4) == [39_999, 0, 1, 2]
+  expect best(rows, [1.0, 0.0], :dot_product, 4) == [16_390, 39_999, 0, 1]
+  expect best(rows, [1.0, 0.0], :cosine, 4) == [16_390, 39_999]
+}
+
+test "the largest count returns every row, even if there are more than a batch" {
+  set_time_limit(120s)
+
+  zeros = List.filled_by(39_999, row => row).filter(row => row != 16_390)
+  expect best(mostly_deleted(), [1.0, 0.0], :distance, Int.max_value())
+    == [39_999] + zeros + [16_390]
+}
+
+test "a row of zeros of either sign is exactly +0 from a query of zeros" {
+  entries = halves([3.0, 4.0, 0.0, 0.0, -0.0, 0.0, 0.0, 1.0])
+  found = Matrix.new(entries, 2).search(halves([0.0, 0.0]), :distance, 3)
+  expect found.map(hit => hit.row) == [1, 2, 3]
+  expect found[..2].all(hit => hit.estimate.value.bits() == 0 and hit.estimate.bound.bits() == 0)
+  expect found[2].estimate == Estimate { value: 1.0, bound: F32(1).ldexp(-23) }
 }
 
 test "a row of zeros doesn't take the place of a negative cosine" {
