@@ -16,14 +16,15 @@ NegativeCount is Shown {
   fn text(self) -> Text { "can't search for {@count} rows" }
 }
 
-// This stands in for the cosine of a row of zeros. No real cosine has a bound of 0.
+// A row of zeros has no cosine, so it gets this placeholder. No real cosine has a bound of 0.
 const no_cosine = Estimate { value: 0.0, bound: 0.0 }
 
 // A search ranks this many more rows at a time than it was asked for. An exact score takes far more
 // memory than an estimate, and every row may need one.
 const batch_surplus = 1 << 14
 
-type Contender { row: Size, merit: Integer }
+// A merit is a whole number that's larger just when the row's exact score is better.
+type RowMerit { row: Size, merit: Integer }
 
 // Returns the `count` best rows, best first, or all of them if there are fewer. Their exact scores
 // decide, and then the lower row number. A search by cosine passes over rows of zeros. NotFinite
@@ -127,13 +128,13 @@ fn Matrix.best_rows(
 
   spec merit_of = @true_merits(query, measure)
   claim result.size <= count, is_in_order(merit_of, result)
-  claim every row in result { row < @rows and measure.ranks(estimates[row]) }
+  claim every row in result { row < @rows and measure.has_score(estimates[row]) }
   claim if are_sound(estimates, measure, merit_of) {
     leaves_out_worse(result, estimates, measure, merit_of, count)
   }
 
   cutoff = find_cutoff(estimates, measure, count)
-  var best = List<Contender>(), batch = List<Size>()
+  var best = List<RowMerit>(), batch = List<Size>()
   spec var ranked: [Size] = []
   for row, estimate in estimates {
     // Each row so far that may reach the cutoff has been ranked, or is waiting in the batch.
@@ -148,7 +149,7 @@ fn Matrix.best_rows(
     invariant row < @rows or batch.is_empty()
 
     spec contenders = ranked + batch
-    if measure.ranks(estimate) and measure.at_best(estimate) >= cutoff { batch.push(row) }
+    if measure.has_score(estimate) and measure.at_best(estimate) >= cutoff { batch.push(row) }
     proof contenders_grow(contenders, ranked + batch, estimates, measure, cutoff, row)
     if batch.size - batch_surplus == count or row == @rows - 1 {
       spec before = rows_of(best)
@@ -166,7 +167,7 @@ fn Matrix.best_rows(
     stand_ins_are_best(rows_of(best), ranked, estimates, measure, merit_of, cutoff, count)
   }
 
-  best.map(contender => contender.row)
+  best.map(each => each.row)
 }
 
 // Returns the highest score that `count` rows are sure to reach. A row that can't reach it is worse
@@ -186,7 +187,7 @@ fn find_cutoff(estimates: [Estimate], measure: Measure, count: Int) -> F64 {
         <= estimates[..row].count(each => measure.is_sure_of(each, x))
     }
 
-    if not measure.ranks(estimate) { continue }
+    if not measure.has_score(estimate) { continue }
 
     score = measure.at_worst(estimate)
     if highest.size < count {
@@ -205,7 +206,7 @@ fn is_lower(a: F64, b: F64) -> Bool { a < b }
 // Ranks some more rows among the best so far, by their exact scores, and keeps the first `count`.
 fn Matrix.keep_best(
   self,
-  edit best: List<Contender>,
+  edit best: List<RowMerit>,
   rows: [Size],
   query: [F16],
   measure: Measure,
@@ -240,14 +241,14 @@ fn Matrix.keep_best(
   best.truncate(count)
 }
 
-fn Matrix.with_merits(self, rows: [Size], query: [F16], measure: Measure) -> List<Contender> {
+fn Matrix.with_merits(self, rows: [Size], query: [F16], measure: Measure) -> List<RowMerit> {
   require query.size == @columns
   proved require every row in rows { row < @rows }
 
   claim rows_of(result) == rows, have_merits(result, @true_merits(query, measure))
 
   // With `parallel.map`, this claim's proof is too long for a program that says `must not panic`.
-  parallel.filled_by(rows.size, i => Contender {
+  parallel.filled_by(rows.size, i => RowMerit {
     row: rows[i],
     merit: measure.merit(@row(rows[i]), query),
   })
@@ -275,12 +276,13 @@ fn Matrix.without_late_zeros(self, rows: [Size], count: Int) -> List<Size> {
   kept
 }
 
-fn comes_before(a: Contender, b: Contender) -> Bool {
+fn comes_before(a: RowMerit, b: RowMerit) -> Bool {
   order = a.merit.compare(b.merit)
   order > 0 or (order == 0 and a.row < b.row)
 }
 
-fn Measure.ranks(self, estimate: Estimate) -> Bool {
+// Returns false for `no_cosine`, which it knows by its bound. Every other estimate has a score.
+fn Measure.has_score(self, estimate: Estimate) -> Bool {
   self != :cosine or estimate.bound != no_cosine.bound
 }
 

@@ -89,8 +89,8 @@ proof fn estimate_encloses(measure: Measure, row: [F16], query: [F16]) {
 
   spec estimate = measure.modeled(row, query)
   spec score = measure.true_score(row, query)
-  claim measure.has_range(estimate), measure.ranks(estimate) == measure.scores(row, query)
-  claim if measure.ranks(estimate) { measure.encloses(estimate, score) }
+  claim measure.has_range(estimate), measure.has_score(estimate) == measure.scores(row, query)
+  claim if measure.has_score(estimate) { measure.encloses(estimate, score) }
 
   match measure {
     :dot_product => {
@@ -164,7 +164,7 @@ proof fn negated_range_encloses(value: F64, bound: F64, length: F64) {
 proof fn cosine_encloses(estimate: Estimate, cosine: F64) {
   require cosine_error.is_unit(cosine), is_cosine(estimate, cosine)
 
-  claim Measure.cosine.encloses(estimate, cosine), Measure.cosine.ranks(estimate)
+  claim Measure.cosine.encloses(estimate, cosine), Measure.cosine.has_score(estimate)
 }
 
 proof fn root_is_in_range(squares: F64) {
@@ -255,8 +255,8 @@ proof fn estimates_keep_order(measure: Measure, a: [F16], b: [F16], query: [F16]
 
   spec worse = measure.modeled(a, query)
   spec better = measure.modeled(b, query)
-  claim if measure.ranks(worse)
-      and measure.ranks(better)
+  claim if measure.has_score(worse)
+      and measure.has_score(better)
       and measure.at_best(worse) < measure.at_worst(better) {
     measure.true_merit(a, query) < measure.true_merit(b, query)
   }
@@ -281,20 +281,22 @@ proof fn estimates_are_sound(
   spec merit_of = matrix.true_merits(query, measure)
   claim are_sound(estimates, measure, merit_of)
   claim every i in 0..matrix.rows {
-    are_finite(matrix.row(i), query) and measure.ranks(estimates[i]) == matrix.competes(i, measure)
+    are_finite(matrix.row(i), query)
+      and measure.has_score(estimates[i]) == matrix.competes(i, measure)
   }
 
   bad_estimates_show(matrix, query, measure, estimates)
   prove every i in 0..matrix.rows {
-    measure.has_range(estimates[i]) and measure.ranks(estimates[i]) == matrix.competes(i, measure)
+    measure.has_range(estimates[i])
+      and measure.has_score(estimates[i]) == matrix.competes(i, measure)
   } by {
     estimate_encloses(measure, matrix.row(i), query)
   }
 
   prove every i in 0..matrix.rows {
     every j in 0..matrix.rows {
-      if measure.ranks(estimates[i])
-          and measure.ranks(estimates[j])
+      if measure.has_score(estimates[i])
+          and measure.has_score(estimates[j])
           and measure.at_best(estimates[i]) < measure.at_worst(estimates[j]) {
         merit_of[i] < merit_of[j]
       }
@@ -317,11 +319,12 @@ proof fn matches_are_best(
 
   require measure.accepts(query), estimates.size == matrix.rows, found.size == rows.size <= count
   require every i in 0..matrix.rows {
-    are_finite(matrix.row(i), query) and measure.ranks(estimates[i]) == matrix.competes(i, measure)
+    are_finite(matrix.row(i), query)
+      and measure.has_score(estimates[i]) == matrix.competes(i, measure)
   }
 
   require every i in 0..rows.size {
-    found[i].row == rows[i] < matrix.rows and measure.ranks(estimates[rows[i]])
+    found[i].row == rows[i] < matrix.rows and measure.has_score(estimates[rows[i]])
   }
 
   require is_in_order(merit_of, rows), leaves_out_worse(rows, estimates, measure, merit_of, count)
@@ -330,7 +333,9 @@ proof fn matches_are_best(
 
   prove every a in 0..matrix.rows {
     every b in 0..matrix.rows {
-      if matrix.competes(a, measure) and matrix.competes(b, measure) and is_ahead(merit_of, a, b) {
+      if matrix.competes(a, measure)
+          and matrix.competes(b, measure)
+          and is_ahead_by_merit(merit_of, a, b) {
         matrix.is_ahead(a, b, query, measure)
       }
     }

@@ -19,7 +19,7 @@ spec fn Matrix.true_merits(self, query: [F16], measure: Measure) -> [Int] {
   range_list(0, @rows).map(i => measure.true_merit(@row(i), query))
 }
 
-spec fn is_ahead(merit_of: [Int], a: Int, b: Int) -> Bool {
+spec fn is_ahead_by_merit(merit_of: [Int], a: Int, b: Int) -> Bool {
   0 <= a < merit_of.size
     and 0 <= b < merit_of.size
     and (merit_of[a] > merit_of[b] or (merit_of[a] == merit_of[b] and a < b))
@@ -27,7 +27,7 @@ spec fn is_ahead(merit_of: [Int], a: Int, b: Int) -> Bool {
 
 spec fn is_in_order(merit_of: [Int], rows: [Size]) -> Bool {
   every i in 0..rows.size {
-    every j in 0..i { is_ahead(merit_of, rows[j], rows[i]) }
+    every j in 0..i { is_ahead_by_merit(merit_of, rows[j], rows[i]) }
   }
 }
 
@@ -38,11 +38,11 @@ spec fn is_rising(rows: [Size]) -> Bool {
 }
 
 spec fn Measure.is_sure_of(self, estimate: Estimate, score: F64) -> Bool {
-  @ranks(estimate) and @at_worst(estimate) >= score
+  @has_score(estimate) and @at_worst(estimate) >= score
 }
 
 spec fn Measure.may_reach(self, estimate: Estimate, score: F64) -> Bool {
-  @ranks(estimate) and @at_best(estimate) >= score
+  @has_score(estimate) and @at_best(estimate) >= score
 }
 
 spec fn Measure.has_range(self, estimate: Estimate) -> Bool {
@@ -80,8 +80,8 @@ spec fn are_sound(estimates: [Estimate], measure: Measure, merit_of: [Int]) -> B
     and have_ranges(estimates, measure)
     and every i in 0..estimates.size {
       every j in 0..estimates.size {
-        if measure.ranks(estimates[i])
-            and measure.ranks(estimates[j])
+        if measure.has_score(estimates[i])
+            and measure.has_score(estimates[j])
             and measure.at_best(estimates[i]) < measure.at_worst(estimates[j]) {
           merit_of[i] < merit_of[j]
         }
@@ -98,27 +98,27 @@ spec fn leaves_out_worse(
   count: Int,
 ) -> Bool {
   every row in 0..estimates.size {
-    if measure.ranks(estimates[row]) and not any found in best { found == row } {
-      best.size == count and every found in best { is_ahead(merit_of, found, row) }
+    if measure.has_score(estimates[row]) and not any found in best { found == row } {
+      best.size == count and every found in best { is_ahead_by_merit(merit_of, found, row) }
     }
   }
 }
 
-spec fn rows_of(contenders: [Contender]) -> [Size] { contenders.map(contender => contender.row) }
+spec fn rows_of(rated: [RowMerit]) -> [Size] { rated.map(each => each.row) }
 
-spec fn have_merits(contenders: [Contender], merit_of: [Int]) -> Bool {
-  every contender in contenders {
-    contender.row < merit_of.size and contender.merit.value() == merit_of[contender.row]
+spec fn have_merits(rated: [RowMerit], merit_of: [Int]) -> Bool {
+  every each in rated {
+    each.row < merit_of.size and each.merit.value() == merit_of[each.row]
   }
 }
 
-spec fn is_shortlist(best: [Contender], merit_of: [Int], count: Int) -> Bool {
+spec fn is_shortlist(best: [RowMerit], merit_of: [Int], count: Int) -> Bool {
   best.size <= count and have_merits(best, merit_of) and is_in_order(merit_of, rows_of(best))
 }
 
-spec fn are_distinct(contenders: [Contender]) -> Bool {
-  every i in 0..contenders.size {
-    every j in 0..i { contenders[j].row != contenders[i].row }
+spec fn are_distinct(rated: [RowMerit]) -> Bool {
+  every i in 0..rated.size {
+    every j in 0..i { rated[j].row != rated[i].row }
   }
 }
 
@@ -130,7 +130,7 @@ spec fn follow(rows: [Size], earlier: [Size], end: Int) -> Bool {
 }
 
 spec fn count_ahead(rows: [Size], row: Int, merit_of: [Int]) -> Int {
-  rows.count(other => is_ahead(merit_of, other, row))
+  rows.count(other => is_ahead_by_merit(merit_of, other, row))
 }
 
 spec fn are_among(kept: [Size], all: [Size]) -> Bool {
@@ -216,14 +216,14 @@ spec fn Matrix.early_rows(self, rows: [Size], count: Int) -> [Size] {
   @early_rows(earlier, count) + if is_late { [] } else { [last] }
 }
 
-spec fn Matrix.zeros_tie(self, merit_of: [Int]) -> Bool {
+spec fn Matrix.zeros_have_no_merit(self, merit_of: [Int]) -> Bool {
   merit_of.size == @rows and every row in 0..@rows { not @is_deleted(row) or merit_of[row] == 0 }
 }
 
 proof fn zeros_tie(matrix: Matrix, query: [F16], measure: Measure) {
   require query.size == matrix.columns
 
-  claim matrix.zeros_tie(matrix.true_merits(query, measure))
+  claim matrix.zeros_have_no_merit(matrix.true_merits(query, measure))
 
   prove every row in 0..matrix.rows {
     not matrix.is_deleted(row) or measure.true_merit(matrix.row(row), query) == 0
@@ -233,7 +233,7 @@ proof fn zeros_tie(matrix: Matrix, query: [F16], measure: Measure) {
 }
 
 proof fn early_rows_stand_in(matrix: Matrix, rows: [Size], merit_of: [Int], count: Int) {
-  require count >= 0, is_rising(rows), matrix.zeros_tie(merit_of)
+  require count >= 0, is_rising(rows), matrix.zeros_have_no_merit(merit_of)
   decreases rows.size
 
   spec kept = matrix.early_rows(rows, count)
@@ -266,9 +266,9 @@ proof fn beaten_row_can_go(kept: [Size], beaten: Size, merit_of: [Int], count: I
 }
 
 proof fn sorting_finds_best(
-  sorted: [Contender],
-  best: [Contender],
-  newcomers: [Contender],
+  sorted: [RowMerit],
+  best: [RowMerit],
+  newcomers: [RowMerit],
   rows: [Size],
   merit_of: [Int],
   count: Int,
@@ -289,8 +289,8 @@ proof fn sorting_finds_best(
 }
 
 proof fn newcomers_join(
-  best: [Contender],
-  newcomers: [Contender],
+  best: [RowMerit],
+  newcomers: [RowMerit],
   rows: [Size],
   merit_of: [Int],
   count: Int,
@@ -305,17 +305,17 @@ proof fn newcomers_join(
   prove rows_of(best + newcomers) == rows_of(best) + rows_of(newcomers)
 }
 
-proof fn sorting_ranks(sorted: [Contender], before: [Contender], merit_of: [Int], count: Int) {
+proof fn sorting_ranks(sorted: [RowMerit], before: [RowMerit], merit_of: [Int], count: Int) {
   require have_merits(before, merit_of), are_distinct(before), is_permutation(sorted, before)
   require sorted.sorted(comes_before)
 
   claim have_merits(sorted, merit_of), is_in_order(merit_of, rows_of(sorted))
   claim stand_in_for(rows_of(sorted), rows_of(before), merit_of, count)
 
-  permutation_map(sorted, before, contender => contender.row)
+  permutation_map(sorted, before, each => each.row)
 }
 
-proof fn first_stand_in(best: [Contender], sorted: [Contender], merit_of: [Int], count: Int) {
+proof fn first_stand_in(best: [RowMerit], sorted: [RowMerit], merit_of: [Int], count: Int) {
   require count >= 0, have_merits(sorted, merit_of), is_in_order(merit_of, rows_of(sorted))
   require identical(best, sorted[..min(count, sorted.size)])
 
@@ -355,8 +355,8 @@ proof fn stand_ins_are_best(
   claim leaves_out_worse(best, estimates, measure, merit_of, count)
 
   prove every row in 0..estimates.size {
-    if measure.ranks(estimates[row]) and not any found in best { found == row } {
-      best.size == count and every found in best { is_ahead(merit_of, found, row) }
+    if measure.has_score(estimates[row]) and not any found in best { found == row } {
+      best.size == count and every found in best { is_ahead_by_merit(merit_of, found, row) }
     }
   } by {
     if not measure.may_reach(estimates[row], cutoff) {
@@ -377,7 +377,7 @@ proof fn sure_rows_beat(
 ) {
   require are_sound(estimates, measure, merit_of)
   require 0 <= row < estimates.size,
-    measure.ranks(estimates[row]),
+    measure.has_score(estimates[row]),
     measure.at_best(estimates[row]) < cutoff
   decreases rows.size
 
