@@ -1,5 +1,14 @@
-// Finds a matrix's best rows for a query. Every row gets an estimate, whose bound usually shows
-// that it can't be among the best. Only the rest are ranked by exact arithmetic, which is slower.
+// Finds a matrix's best rows for a query, in three steps.
+// 1. Every row gets an estimate. By cosine a row of zeros has none, and is passed over.
+// 2. The estimates' bounds give a cutoff, which usually rules out all but a few rows. Those that
+//    may reach it are the contenders.
+// 3. The contenders are ranked by their merits, which are exact, but slow to work out and large.
+//    Every row may be a contender, if they all tie. So they're ranked a batch at a time, and only
+//    the best so far are kept. Rows of zeros are common, since stores use them for deleted slots,
+//    so a batch drops all but its first few before it works out any merits.
+//
+// The order is proved in proofs/selection.stet and proofs/ranges.stet, which also define the terms
+// that the helpers' claims use. To see the code alone, run `stet doc search.stet --code`.
 
 part of half_dot
 
@@ -19,8 +28,8 @@ NegativeCount is Shown {
 // A row of zeros has no cosine, so it gets this placeholder. No real cosine has a bound of 0.
 const no_cosine = Estimate { value: 0.0, bound: 0.0 }
 
-// A search ranks this many more rows at a time than it was asked for. An exact score takes far more
-// memory than an estimate, and every row may need one.
+// A batch has this many more rows than the search was asked for. The best so far are sorted again
+// with each batch, so one that was much smaller than them would waste time.
 const batch_surplus = 1 << 14
 
 // A merit is a whole number that's larger just when the row's exact score is better.
@@ -134,39 +143,19 @@ fn Matrix.best_rows(
   }
 
   cutoff = find_cutoff(estimates, measure, count)
-  var best = List<RowMerit>(), batch = List<Size>()
-  spec var ranked: [Size] = []
-  for row, estimate in estimates {
-    // Each row so far that may reach the cutoff has been ranked, or is waiting in the batch.
-    invariant are_contenders(ranked + batch, estimates[..row], measure, cutoff)
-    invariant if have_ranges(estimates, measure) {
-      count_sure(ranked + batch, estimates, measure, cutoff)
-        == estimates[..row].count(each => measure.is_sure_of(each, cutoff))
-    }
+  batch_size = min(count, @rows) + batch_surplus  // The count itself may be the largest Int.
+  var best = List<RowMerit>(), batch = List<Size>(), next_row: Size = 0
+  while next_row < @rows {
+    invariant next_row <= @rows,
+      is_shortlist(best, merit_of, count),
+      stand_in_for(rows_of(best), contenders(estimates, measure, cutoff, next_row), merit_of, count)
+    decreases @rows - next_row
 
-    invariant is_shortlist(best, merit_of, count),
-      stand_in_for(rows_of(best), ranked, merit_of, count)
-    invariant row < @rows or batch.is_empty()
-
-    spec contenders = ranked + batch
-    if measure.has_score(estimate) and measure.at_best(estimate) >= cutoff { batch.push(row) }
-    proof contenders_grow(contenders, ranked + batch, estimates, measure, cutoff, row)
-    if batch.size - batch_surplus == count or row == @rows - 1 {
-      spec before = rows_of(best)
-      proof batch_is_later(before, ranked, batch, merit_of, count)
-      @keep_best(edit best, batch, query, measure, count)
-      proof stand_ins_chain(rows_of(best), before, ranked, batch, merit_of, count)
-      spec ranked = ranked + batch
-      batch.clear()
-    }
+    next_row = fill_batch(edit batch, batch_size, next_row, estimates, measure, cutoff)
+    @keep_best(edit best, batch, query, measure, count)
   }
 
-  prove if are_sound(estimates, measure, merit_of) {
-    leaves_out_worse(rows_of(best), estimates, measure, merit_of, count)
-  } by {
-    stand_ins_are_best(rows_of(best), ranked, estimates, measure, merit_of, cutoff, count)
-  }
-
+  proof best_contenders_are_best(rows_of(best), estimates, measure, merit_of, cutoff, count)
   best.map(each => each.row)
 }
 
@@ -202,6 +191,36 @@ fn find_cutoff(estimates: [Estimate], measure: Measure, count: Int) -> F64 {
 }
 
 fn is_lower(a: F64, b: F64) -> Bool { a < b }
+
+// Replaces the batch with the next `size` contenders from row `start` on, or all that are left.
+// Returns the first row that it didn't look at.
+fn fill_batch(
+  edit batch: List<Size>,
+  size: Int,
+  start: Size,
+  estimates: [Estimate],
+  measure: Measure,
+  cutoff: F64,
+) -> Size {
+  require start < estimates.size
+
+  spec earlier = contenders(estimates, measure, cutoff, start)
+  claim start < result <= estimates.size
+  claim are_rising_between(batch, start, result)
+  claim contenders(estimates, measure, cutoff, result) == earlier + batch
+
+  batch.clear()
+  for row in start..estimates.size {
+    invariant are_rising_between(batch, start, row)
+    invariant contenders(estimates, measure, cutoff, row) == earlier + batch
+
+    estimate = estimates[row]
+    if measure.has_score(estimate) and measure.at_best(estimate) >= cutoff { batch.push(row) }
+    if batch.size == size { return row + 1 }
+  }
+
+  estimates.size
+}
 
 // Ranks some more rows among the best so far, by their exact scores, and keeps the first `count`.
 fn Matrix.keep_best(
@@ -261,6 +280,7 @@ fn Matrix.without_late_zeros(self, rows: [Size], count: Int) -> List<Size> {
 
   claim result == @early_rows(rows, count), every row in result { row < @rows }
 
+  // None of so few rows can come after `count` rows of zeros, so there's no need to read them.
   if rows.size <= count { return copy rows }
 
   are_zeros = parallel.map(rows, row => merits.is_all_zeros(@row(row)))

@@ -37,6 +37,10 @@ spec fn is_rising(rows: [Size]) -> Bool {
   }
 }
 
+spec fn are_rising_between(rows: [Size], start: Int, end: Int) -> Bool {
+  is_rising(rows) and every row in rows { start <= row < end }
+}
+
 spec fn Measure.is_sure_of(self, estimate: Estimate, score: F64) -> Bool {
   @has_score(estimate) and @at_worst(estimate) >= score
 }
@@ -57,6 +61,17 @@ spec fn is_cutoff(score: F64, estimates: [Estimate], measure: Measure, count: In
   score < -1e40
     or (not score.is_nan()
       and estimates.count(estimate => measure.is_sure_of(estimate, score)) >= count)
+}
+
+// The rows before `end` that may reach the cutoff, in order.
+spec fn contenders(estimates: [Estimate], measure: Measure, cutoff: F64, end: Size) -> [Size] {
+  claim every row in result {
+    row < min(end, estimates.size) and measure.may_reach(estimates[row], cutoff)
+  }
+
+  if not (0 < end <= estimates.size) { return [] }
+  earlier = contenders(estimates, measure, cutoff, end - 1)
+  if measure.may_reach(estimates[end - 1], cutoff) { earlier + [end - 1] } else { earlier }
 }
 
 // Says that `rows` are those that may reach the score, in order.
@@ -180,28 +195,6 @@ proof fn stand_ins_chain(
     stand_in_for(after, before + batch, merit_of, count)
 
   claim stand_in_for(after, ranked + batch, merit_of, count)
-}
-
-proof fn contenders_grow(
-  before: [Size],
-  after: [Size],
-  estimates: [Estimate],
-  measure: Measure,
-  cutoff: F64,
-  row: Size,
-) {
-  require row < estimates.size, are_contenders(before, estimates[..row], measure, cutoff)
-  require after == if measure.may_reach(estimates[row], cutoff) { before + [row] } else { before }
-
-  claim are_contenders(after, estimates[..row + 1], measure, cutoff)
-}
-
-proof fn batch_is_later(best: [Size], ranked: [Size], batch: [Size], merit_of: [Int], count: Int) {
-  require stand_in_for(best, ranked, merit_of, count),
-    is_rising(ranked + batch),
-    every row in ranked + batch { row < merit_of.size }
-
-  claim follow(batch, best, merit_of.size)
 }
 
 spec fn Matrix.is_deleted(self, row: Int) -> Bool {
@@ -337,19 +330,58 @@ proof fn first_rows_stand_in(rows: [Size], merit_of: [Int], count: Int) {
   }
 }
 
-proof fn stand_ins_are_best(
+proof fn contenders_are_complete(estimates: [Estimate], measure: Measure, cutoff: F64, end: Size) {
+  require end <= estimates.size, have_ranges(estimates, measure)
+
+  spec rows = contenders(estimates, measure, cutoff, end)
+  claim are_contenders(rows, estimates[..end], measure, cutoff)
+  claim count_sure(rows, estimates, measure, cutoff)
+    == estimates[..end].count(estimate => measure.is_sure_of(estimate, cutoff))
+
+  if end > 0 { contenders_are_complete(estimates, measure, cutoff, end - 1) }
+}
+
+proof fn best_contenders_are_best(
   best: [Size],
-  contenders: [Size],
   estimates: [Estimate],
   measure: Measure,
   merit_of: [Int],
   cutoff: F64,
   count: Int,
 ) {
-  require best.size <= count, stand_in_for(best, contenders, merit_of, count)
+  require estimates.size <= 1 << 56, best.size <= count
+  require stand_in_for(
+    best,
+    contenders(estimates, measure, cutoff, estimates.size),
+    merit_of,
+    count,
+  )
+  require if have_ranges(estimates, measure) { is_cutoff(cutoff, estimates, measure, count) }
+
+  claim if are_sound(estimates, measure, merit_of) {
+    leaves_out_worse(best, estimates, measure, merit_of, count)
+  }
+
+  if are_sound(estimates, measure, merit_of) {
+    rows = contenders(estimates, measure, cutoff, estimates.size)
+    contenders_are_complete(estimates, measure, cutoff, estimates.size)
+    stand_ins_are_best(best, rows, estimates, measure, merit_of, cutoff, count)
+  }
+}
+
+proof fn stand_ins_are_best(
+  best: [Size],
+  rows: [Size],
+  estimates: [Estimate],
+  measure: Measure,
+  merit_of: [Int],
+  cutoff: F64,
+  count: Int,
+) {
+  require best.size <= count, stand_in_for(best, rows, merit_of, count)
   require are_sound(estimates, measure, merit_of), is_cutoff(cutoff, estimates, measure, count)
-  require are_contenders(contenders, estimates, measure, cutoff)
-  require count_sure(contenders, estimates, measure, cutoff)
+  require are_contenders(rows, estimates, measure, cutoff)
+  require count_sure(rows, estimates, measure, cutoff)
     == estimates.count(estimate => measure.is_sure_of(estimate, cutoff))
 
   claim leaves_out_worse(best, estimates, measure, merit_of, count)
@@ -361,7 +393,7 @@ proof fn stand_ins_are_best(
   } by {
     if not measure.may_reach(estimates[row], cutoff) {
       prove cutoff >= -1e40
-      sure_rows_beat(contenders, estimates, measure, merit_of, cutoff, row)
+      sure_rows_beat(rows, estimates, measure, merit_of, cutoff, row)
     }
   }
 }
