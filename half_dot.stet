@@ -1,5 +1,10 @@
 // Dot products, norms, cosines and distances of half-float vectors, in single precision, each with
-// an error bound. search.stet finds a matrix's best rows by them.
+// an error bound. The public names are in this file and four of its parts.
+// - Here are the calls on vectors: `dot`, `norm`, `cosine` and `distance`.
+// - matrix.stet has `Matrix`, with `new`, `row`, `dots` and `norms`.
+// - search.stet has `Matrix.search`, with its `Measure` and `Match`.
+// - estimate.stet has `Estimate`, with its text, `to_fixed` and its JSON.
+// - failures.stet has what the calls fail with.
 
 pub module
 
@@ -27,7 +32,8 @@ import ./proofs/tally
 import ./proofs/total_error { sharp_size_limit, size_limit }
 import ./proofs/true_order
 
-part search, proofs/estimates, proofs/ranges, proofs/selection
+part estimate, failures, matrix, search
+part proofs/estimates, proofs/ranges, proofs/selection
 
 // The largest relative error of rounding a number to an F32, which is 2^-24.
 pub const unit_roundoff: F32 = 1.0 / 16_777_216.0
@@ -35,98 +41,6 @@ pub const unit_roundoff: F32 = 1.0 / 16_777_216.0
 // Every bound is this multiple of unit roundoff. Rounding the answer to an F32 takes up to 1, and
 // the summation under 0.01 (see the kernel).
 pub const bound_multiple: F32 = 2.0
-
-// A matrix's rows are shared among the cores in jobs of about this size. A smaller matrix stays on
-// the caller's thread.
-const entries_per_job = 1 << 17
-
-// The exact real answer differs from `value` by no more than `bound`.
-pub data Estimate { value: F32, bound: F32 }
-
-Estimate is Shown {
-  // An F32 prints as a short decimal that may be a unit roundoff away, which the bound has no room
-  // for. So the value is printed as an F64.
-  fn text(self) -> Text { "{F64(@value)} ± {@bound}" }
-}
-
-// An estimate's numbers in JSON are written as F64s, for the same reason. They're read as F32s,
-// since reading an F64 and narrowing it would round twice.
-data WrittenEstimate is Json { value: F64, bound: F64 }
-data ReadEstimate is Json { value: F32, bound: F32 }
-
-pub Estimate is Json {
-  fn put_to(self, edit out: json.Out, depth: format.Levels) {
-    WrittenEstimate { value: @value, bound: @bound }.put_to(edit out, depth)
-  }
-
-  fn get_from<I: format.Reader of json.In>(edit input: I, depth: format.Levels) -> Estimate? {
-    numbers = try ReadEstimate.get_from(edit input, depth)
-    Estimate { value: numbers.value, bound: numbers.bound }
-  }
-}
-
-// Two vectors that have to be the same length aren't.
-pub data SizeMismatch { left: Size, right: Size }
-
-SizeMismatch is Shown {
-  fn text(self) -> Text { "one vector has {@left} entries, and the other has {@right}" }
-}
-
-// The first place where a vector has an infinity or a NaN.
-pub data NotFinite { index: Size }
-
-NotFinite is Shown {
-  fn text(self) -> Text { "entry {@index} is an infinity or a NaN" }
-}
-
-// The first place where a matrix has an infinity or a NaN.
-pub data RowNotFinite { row: Size, column: Size }
-
-RowNotFinite is Shown {
-  fn text(self) -> Text { "entry {@column} of row {@row} is an infinity or a NaN" }
-}
-
-// Which of a call's vectors a failure is about.
-pub type Operand = first | second | query
-
-// A vector of zeros, or an empty one, has no direction, and so no cosine.
-pub data ZeroVector { which: Operand }
-
-ZeroVector is Shown {
-  fn text(self) -> Text {
-    "the {@which.name} vector has no cosine, since it's all zeros"
-  }
-}
-
-// The entries don't divide into whole rows, or no row could have that many columns.
-pub data BadShape { entries: Size, columns: Int }
-
-BadShape is Shown {
-  fn text(self) -> Text {
-    "{@entries} entries can't be divided into rows of {@columns}"
-  }
-}
-
-// An estimate can't be shown to that many decimal places.
-pub data BadPlaces { places: Int }
-
-BadPlaces is Shown {
-  fn text(self) -> Text {
-    "an estimate can be shown to 0 to 15 places, and not {@places}"
-  }
-}
-
-// An estimate that was made by hand has an infinity, a NaN or a negative bound. No call returns
-// one.
-pub data BadEstimate {}
-
-BadEstimate is Shown {
-  fn text(self) -> Text { "the estimate has an infinity, a NaN or a negative bound" }
-}
-
-// Vectors of one length, stored one after another. It borrows the entries, and doesn't copy them.
-pub type Matrix { entries: [F16], pub readonly rows: Size, pub readonly columns: Size }
-  where columns >= 1 and entries.size == rows * columns
 
 // Returns the dot product. Its bound is 2 × unit roundoff × the sum of the absolute products.
 pub fn dot(a: [F16], b: [F16]) -> Estimate fails SizeMismatch | NotFinite {
@@ -238,189 +152,6 @@ pub fn distance(a: [F16], b: [F16]) -> Estimate fails SizeMismatch | NotFinite {
   estimate = norm_from(differences.sum_squares(a, b, a.size))
   if estimate.value.is_finite() { return estimate }
   fail NotFinite { index: min(count_leading_finite(a), count_leading_finite(b)) }
-}
-
-// Returns the estimate as text, with 0 to 15 digits after each point. The value is rounded to the
-// nearest, and a tie goes away from zero. The bound grows by as much as that moves the value, and
-// is then rounded up, so the range that's shown still holds the exact answer.
-pub fn Estimate.to_fixed(self, places: Int) -> Text fails BadPlaces | BadEstimate {
-  spec has_range = @value.is_finite() and 0.0 <= @bound <= F32.max_value()
-  claim never panics
-  claim terminates
-  claim (fails BadPlaces) == not (0 <= places <= 15)
-  claim if fails BadPlaces(refused) { refused.places == places }
-  claim succeeds == (0 <= places <= 15 and has_range)
-  claim if succeeds { reading.is_laid_out(result, places) }
-  claim if succeeds {
-    reading.is_nearest(reading.value_in(result, places), @value, places)
-  }
-
-  claim if succeeds {
-    (middle, reach) = (reading.value_in(result, places), reading.bound_in(result, places))
-    reading.covers(middle, reach, @value, @bound, places)
-      and not reading.covers(middle, reach - 1, @value, @bound, places)
-  }
-
-  wanted = Places.of(places) else fail BadPlaces { places }
-  if not (@value.is_finite() and @bound.is_finite() and @bound >= 0.0) { fail BadEstimate {} }
-
-  rounded = decimals.round(@value, @bound, wanted)
-  (value, bound) = (decimals.write(rounded.value, wanted), decimals.write(rounded.bound, wanted))
-  proof reading.pair_reads_back(value, bound, rounded.value.value(), rounded.bound.value(), places)
-  "{value} ± {bound}"
-}
-
-pub fn Matrix.new(entries: [F16], columns: Int) -> Matrix fails BadShape {
-  claim never panics
-  claim succeeds == (1 <= columns <= 1 << 56 and entries.size % columns == 0)
-  claim if succeeds { result.columns == columns and result.entries == entries }
-  claim if fails BadShape(shape) { shape.entries == entries.size and shape.columns == columns }
-
-  if Size.of(columns) is some(width) and width >= 1 and entries.size % width == 0 {
-    return Matrix { entries, rows: entries.size / width, columns: width }
-  }
-
-  fail BadShape { entries: entries.size, columns }
-}
-
-pub fn Matrix.row(self, index: Int) -> [F16] {
-  require 0 <= index < @rows
-
-  claim never panics
-  claim result.size == @columns
-  claim every column, entry in result { entry == @entries[index * @columns + column] }
-
-  @entries[index * @columns..(index + 1) * @columns]
-}
-
-// Returns each row's dot product with the query, exactly as `dot` would. NotFinite is about the
-// query.
-pub fn Matrix.dots(self, query: [F16]) -> List<Estimate>
-    fails SizeMismatch | NotFinite | RowNotFinite {
-  claim never panics
-  claim (fails SizeMismatch) == (query.size != @columns)
-  claim if fails SizeMismatch { left, right } { left == @columns and right == query.size }
-  claim if succeeds { result.size == @rows }
-  claim if query.size == @columns and count_leading_finite(query) == query.size {
-    succeeds == every i in 0..@rows { dot(@row(i), query) succeeds }
-  }
-
-  claim if succeeds {
-    every i in 0..@rows { identical(result[i], dot(@row(i), query)) }
-  }
-
-  claim (fails NotFinite) == (query.size == @columns and not query.all(exact.is_finite))
-  claim if fails NotFinite { index } { is_first_bad(index, query, query) }
-  claim if is_covered(@columns) {
-    succeeds
-      == (query.size == @columns and query.all(exact.is_finite) and @entries.all(exact.is_finite))
-  }
-
-  claim if is_covered(@columns) and fails RowNotFinite { row, column } {
-    query.all(exact.is_finite) and @is_first_bad(row, column)
-  }
-
-  tested claim succeeds
-    == (query.size == @columns and query.all(exact.is_finite) and @entries.all(exact.is_finite))
-  tested claim if fails RowNotFinite { row, column } {
-    query.all(exact.is_finite) and @is_first_bad(row, column)
-  }
-
-  tested claim if succeeds {
-    every i in 0..@rows { is_dot_of(result[i], @row(i), query) }
-  }
-
-  @refuse_bad_query(query)
-  estimates = @map_rows(rest => dot_from(kernel.sum_products(rest, query, @columns)))
-  proof bad_dots_show(self, query, estimates)
-  @refuse_bad_rows(estimates)
-  estimates
-}
-
-// Returns each row's norm, exactly as `norm` would.
-pub fn Matrix.norms(self) -> List<Estimate> fails RowNotFinite {
-  claim never panics
-  claim if succeeds { result.size == @rows }
-  claim succeeds == every i in 0..@rows { norm(@row(i)) succeeds }
-  claim if succeeds {
-    every i in 0..@rows { identical(result[i], norm(@row(i))) }
-  }
-
-  claim if succeeds {
-    every estimate in result { estimate.value >= 0.0 }
-  }
-
-  claim if is_covered(@columns) { succeeds == @entries.all(exact.is_finite) }
-  claim if is_covered(@columns) and fails RowNotFinite { row, column } {
-    @is_first_bad(row, column)
-  }
-
-  tested claim succeeds == @entries.all(exact.is_finite)
-  tested claim if fails RowNotFinite { row, column } { @is_first_bad(row, column) }
-  tested claim if succeeds {
-    every i in 0..@rows { is_norm_of(result[i], @row(i)) }
-  }
-
-  estimates = @map_rows(rest => norm_from(kernel.sum_squares(rest, @columns)))
-  proof bad_norms_show(self, estimates)
-  @refuse_bad_rows(estimates)
-  estimates
-}
-
-// `estimate_row` gets all the entries from the start of its row on, for the kernel to prefetch.
-inline fn Matrix.map_rows(self, estimate_row: pure fn([F16]) -> Estimate) -> List<Estimate> {
-  claim result.size == @rows
-  claim every i in 0..@rows { identical(result[i], estimate_row(@entries_from(i))) }
-
-  var estimates = List.filled(@rows, Estimate { value: 0.0, bound: 0.0 })
-  estimates.parallel_chunks(entries_per_job.ceil_div(@columns), (first_row, edit chunk) => {
-    invariant every i in 0..min(first_row, @rows) {
-      identical(estimates[i], estimate_row(@entries_from(i)))
-    }
-
-    for offset, edit estimate in chunk {
-      invariant every i in 0..offset {
-        identical(chunk[i], estimate_row(@entries_from(first_row + i)))
-      }
-
-      estimate = estimate_row(@entries_from(first_row + offset))
-    }
-  })
-
-  estimates
-}
-
-fn Matrix.entries_from(self, row: Int) -> [F16] {
-  require 0 <= row < @rows
-
-  claim result.size >= @columns and result[..@columns] == @row(row)
-
-  @entries[row * @columns..]
-}
-
-fn Matrix.refuse_bad_query(self, query: [F16]) fails SizeMismatch | NotFinite {
-  if query.size != @columns { fail SizeMismatch { left: @columns, right: query.size } }
-
-  index = count_leading_finite(query)
-  if index < query.size { fail NotFinite { index } }
-}
-
-// This comes after the parallel loop, since the prover can't follow one that fails.
-fn Matrix.refuse_bad_rows(self, estimates: [Estimate]) fails RowNotFinite {
-  require estimates.size == @rows
-
-  claim succeeds == every estimate in estimates { estimate.value.is_finite() }
-  claim if shows_bad_rows(self, estimates) { succeeds == @entries.all(exact.is_finite) }
-  claim if shows_bad_rows(self, estimates) and fails RowNotFinite { row, column } {
-    @is_first_bad(row, column)
-  }
-
-  proof first_rows_are_finite(
-    self,
-    estimates.find_where(estimate => not estimate.value.is_finite()) else @rows,
-  )
-  row = estimates.find_where(estimate => not estimate.value.is_finite()) else return
-  fail RowNotFinite { row, column: count_leading_finite(@row(row)) }
 }
 
 // If an entry wasn't finite, the value isn't either, so good input is read only once.

@@ -18,13 +18,6 @@ pub type Measure = dot_product | cosine | distance
 // A row that a search found, with the estimate that it and the query give alone.
 pub data Match is Json { row: Size, estimate: Estimate }
 
-// A search was asked for fewer than no rows.
-pub data NegativeCount { count: Int }
-
-NegativeCount is Shown {
-  fn text(self) -> Text { "can't search for {@count} rows" }
-}
-
 // A row of zeros has no cosine, so it gets this placeholder. No real cosine has a bound of 0.
 const no_cosine = Estimate { value: 0.0, bound: 0.0 }
 
