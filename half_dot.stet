@@ -5,6 +5,7 @@
 // - search.stet has `Matrix.search`, with its `Measure` and `Match`.
 // - estimate.stet has `Estimate`, with its text, `to_fixed` and its JSON.
 // - failures.stet has what the calls fail with.
+// terms.stet defines the words that their claims use.
 
 pub module
 
@@ -32,7 +33,7 @@ import ./proofs/tally
 import ./proofs/total_error { sharp_size_limit, size_limit }
 import ./proofs/true_order
 
-part estimate, failures, matrix, search
+part estimate, failures, matrix, search, terms
 part proofs/estimates, proofs/ranges, proofs/selection
 
 // The largest relative error of rounding a number to an F32, which is 2^-24.
@@ -60,7 +61,7 @@ pub fn dot(a: [F16], b: [F16]) -> Estimate fails SizeMismatch | NotFinite {
   claim if is_covered(a.size) and fails NotFinite { index } { is_first_bad(index, a, b) }
   tested claim succeeds == (a.size == b.size and a.all(exact.is_finite) and b.all(exact.is_finite))
   tested claim if fails NotFinite { index } { is_first_bad(index, a, b) }
-  tested claim if succeeds { is_dot_of(result, a, b) }
+  tested claim if succeeds { matches_exact_dot(result, a, b) }
 
   if a.size != b.size { fail SizeMismatch { left: a.size, right: b.size } }
 
@@ -88,7 +89,7 @@ pub fn norm(xs: [F16]) -> Estimate fails NotFinite {
   claim if is_covered(xs.size) and fails NotFinite { index } { is_first_bad(index, xs, xs) }
   tested claim succeeds == xs.all(exact.is_finite)
   tested claim if fails NotFinite { index } { is_first_bad(index, xs, xs) }
-  tested claim if succeeds { is_norm_of(result, xs) }
+  tested claim if succeeds { matches_exact_norm(result, xs) }
   tested claim if succeeds { (result.value == 0.0) == xs.all(exact.is_zero) }
 
   proof norm_is_right(xs)
@@ -111,7 +112,7 @@ pub fn cosine(a: [F16], b: [F16]) -> Estimate fails SizeMismatch | NotFinite | Z
   claim if is_sharply_covered(a.size) and fails ZeroVector { which } { is_first_zero(which, a, b) }
   tested claim succeeds == have_cosine(a, b)
   tested claim if fails ZeroVector { which } { is_first_zero(which, a, b) }
-  tested claim if succeeds { is_cosine_of(result, a, b) }
+  tested claim if succeeds { matches_exact_cosine(result, a, b) }
 
   if a.size != b.size { fail SizeMismatch { left: a.size, right: b.size } }
 
@@ -143,7 +144,7 @@ pub fn distance(a: [F16], b: [F16]) -> Estimate fails SizeMismatch | NotFinite {
   claim if a.size <= size_limit and fails NotFinite { index } { is_first_bad(index, a, b) }
   tested claim succeeds == are_finite(a, b)
   tested claim if fails NotFinite { index } { is_first_bad(index, a, b) }
-  tested claim if succeeds { is_distance_of(result, a, b) }
+  tested claim if succeeds { matches_exact_distance(result, a, b) }
   tested claim if succeeds { (result.value == 0.0) == are_equal(a, b) }
 
   if a.size != b.size { fail SizeMismatch { left: a.size, right: b.size } }
@@ -182,101 +183,3 @@ fn count_leading_finite(xs: [F16]) -> Size {
   prove every x in xs { x.to_f32().is_finite() == exact.is_finite(x) } by { every_half.value_of(x) }
   xs.find_where(x => not x.to_f32().is_finite()) else xs.size
 }
-
-// Says that `index` is the first place where either vector has an infinity or a NaN.
-spec fn is_first_bad(index: Int, a: [F16], b: [F16]) -> Bool {
-  0 <= index < min(a.size, b.size)
-    and not (exact.is_finite(a[index]) and exact.is_finite(b[index]))
-    and every i in 0..index { exact.is_finite(a[i]) and exact.is_finite(b[i]) }
-}
-
-spec fn Matrix.is_first_bad(self, row: Int, column: Int) -> Bool {
-  0 <= column < @columns and is_first_bad(row * @columns + column, @entries, @entries)
-}
-
-// Says that both vectors are finite, and that `which` is the first of them to be all zeros.
-spec fn is_first_zero(which: Operand, a: [F16], b: [F16]) -> Bool {
-  are_finite(a, b)
-    and if a.all(exact.is_zero) {
-      which == :first
-    } else {
-      which == :second and b.all(exact.is_zero)
-    }
-}
-
-spec fn is_dot_of(estimate: Estimate, a: [F16], b: [F16]) -> Bool {
-  sums = exact.sums(a, b)
-  is_estimate_of(estimate, sums.total, sums.magnitude)
-}
-
-spec fn is_norm_of(estimate: Estimate, xs: [F16]) -> Bool {
-  length = exact.sums(xs, xs).total.sqrt()
-  is_estimate_of(estimate, length, length)
-}
-
-spec fn is_distance_of(estimate: Estimate, a: [F16], b: [F16]) -> Bool {
-  length = exact.distance(a, b)
-  is_estimate_of(estimate, length, length)
-}
-
-// Says that two vectors are equal entry by entry, where -0 equals +0.
-spec fn are_equal(a: [F16], b: [F16]) -> Bool {
-  a.size == b.size and every i in 0..a.size { exact.units(a[i]) == exact.units(b[i]) }
-}
-
-spec fn is_cosine_of(estimate: Estimate, a: [F16], b: [F16]) -> Bool {
-  is_cosine(estimate, exact.cosine(a, b))
-}
-
-// Says that the bound is 2^-23, and that the value is in range and well within it of the answer.
-spec fn is_cosine(estimate: Estimate, answer: F64) -> Bool {
-  F64(estimate.bound) == 1.0 / 8_388_608.0
-    and -1.0 <= estimate.value <= 1.0
-    and (F64(estimate.value) - answer).abs() <= 1.05 / 16_777_216.0
-}
-
-spec fn is_estimate_of(estimate: Estimate, answer: F64, scale: F64) -> Bool {
-  is_bounded(estimate, answer, scale) and is_sharp(estimate, answer, scale)
-}
-
-// Says that the bound holds, and that it's 2^-23 of the scale, to within 0.003%. A tenth of it is
-// kept spare, since `answer` has itself been rounded to an F64.
-spec fn is_bounded(estimate: Estimate, answer: F64, scale: F64) -> Bool {
-  bound = F64(estimate.bound)
-  stated = scale / 8_388_608.0
-  (F64(estimate.value) - answer).abs() <= 0.9 * bound and (bound - stated).abs() <= stated * 0.00003
-}
-
-// Says that the error is only the last rounding, and a hundredth of a unit roundoff for the rest.
-spec fn is_sharp(estimate: Estimate, answer: F64, scale: F64) -> Bool {
-  (F64(estimate.value) - answer).abs() <= (answer.abs() + scale / 100.0) / 16_777_216.0
-}
-
-// What the proofs about accuracy need. The tested claims say the same without it.
-spec fn is_covered(size: Int) -> Bool { givens.hold() and size <= size_limit }
-
-spec fn is_sharply_covered(size: Int) -> Bool { givens.hold() and size <= sharp_size_limit }
-
-spec fn true_sums(a: [F16], b: [F16]) -> exact.Sums { tally.of_first(a, b, a.size).sums() }
-
-spec fn true_distance(a: [F16], b: [F16]) -> F64 { difference_error.true_total(a, b).sqrt() }
-
-spec fn is_true_cosine(estimate: Estimate, a: [F16], b: [F16]) -> Bool {
-  is_cosine(estimate, true_cosine(a, b))
-    and (not cosine_error.are_parallel(a, b)
-      or estimate.value == if true_order.dot(a, b) > 0 { 1.0 } else { -1.0 })
-}
-
-// These let a proof compare two calls, and reason about one without the kernel's code.
-spec fn modeled_dot(a: [F16], b: [F16]) -> Estimate {
-  totals = model.totals(a, b)
-  dot_from(kernel.Sums { total: totals.total(), magnitude: totals.magnitude })
-}
-
-spec fn modeled_norm(xs: [F16]) -> Estimate { norm_from(model.totals(xs, xs).total()) }
-
-spec fn modeled_cosine(a: [F16], b: [F16]) -> Estimate {
-  cosine_from(model.totals(a, b).total(), model.totals(a, a).total(), model.totals(b, b).total())
-}
-
-spec fn modeled_distance(a: [F16], b: [F16]) -> Estimate { norm_from(difference_model.total(a, b)) }

@@ -67,7 +67,7 @@ pub fn Matrix.dots(self, query: [F16]) -> List<Estimate>
   }
 
   tested claim if succeeds {
-    every i in 0..@rows { is_dot_of(result[i], @row(i), query) }
+    every i in 0..@rows { matches_exact_dot(result[i], @row(i), query) }
   }
 
   @refuse_bad_query(query)
@@ -98,7 +98,7 @@ pub fn Matrix.norms(self) -> List<Estimate> fails RowNotFinite {
   tested claim succeeds == @entries.all(exact.is_finite)
   tested claim if fails RowNotFinite { row, column } { @is_first_bad(row, column) }
   tested claim if succeeds {
-    every i in 0..@rows { is_norm_of(result[i], @row(i)) }
+    every i in 0..@rows { matches_exact_norm(result[i], @row(i)) }
   }
 
   estimates = @map_rows(rest => norm_from(kernel.sum_squares(rest, @columns)))

@@ -322,47 +322,3 @@ fn Measure.merit(self, row: [F16], query: [F16]) -> Integer {
     :distance => merits.by_distance(row, query)
   }
 }
-
-// Says that the call for one vector gives just this estimate.
-spec fn Measure.gives(self, estimate: Estimate, row: [F16], query: [F16]) -> Bool {
-  match self {
-    :dot_product => dot(row, query) returns alone and identical(estimate, alone)
-    :cosine => cosine(row, query) returns alone and identical(estimate, alone)
-    :distance => distance(row, query) returns alone and identical(estimate, alone)
-  }
-}
-
-// Says that each match is ahead of the next ones. Any other row is one that cosine passes over, or
-// there's no room for it and all the matches are ahead of it.
-spec fn Matrix.are_best(self, found: [Match], query: [F16], measure: Measure, count: Int) -> Bool {
-  found.size <= count
-    and (every hit in found { @competes(hit.row, measure) })
-    and (every i in 0..found.size {
-      every j in 0..i { @is_ahead(found[j].row, found[i].row, query, measure) }
-    })
-    and every row in 0..@rows {
-      if @competes(row, measure) and not any hit in found { hit.row == row } {
-        found.size == count and every hit in found { @is_ahead(hit.row, row, query, measure) }
-      }
-    }
-}
-
-spec fn Matrix.competes(self, row: Int, measure: Measure) -> Bool {
-  0 <= row < @rows and not (measure == :cosine and @row(row).all(exact.is_zero))
-}
-
-spec fn Matrix.is_ahead(self, a: Int, b: Int, query: [F16], measure: Measure) -> Bool {
-  0 <= a < @rows
-    and 0 <= b < @rows
-    and (measure.prefers(@row(a), @row(b), query)
-      or (a < b and not measure.prefers(@row(b), @row(a), query)))
-}
-
-// Says that the exact real score of `a` is better than that of `b`.
-spec fn Measure.prefers(self, a: [F16], b: [F16], query: [F16]) -> Bool {
-  match self {
-    :dot_product => true_order.dot(a, query) > true_order.dot(b, query)
-    :cosine => true_order.has_larger_cosine(a, b, query)
-    :distance => true_order.is_nearer(a, b, query)
-  }
-}

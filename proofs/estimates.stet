@@ -163,7 +163,7 @@ proof fn cosine_needs_numbers(products: F64, a_squares: F64, b_squares: F64) {
 proof fn cosine_is_rounded(found: F64, cosine: F64) {
   require cosine_error.is_unit(cosine), found.abs() <= 2.0, is_near(found, cosine, 2e-9)
 
-  claim is_cosine(Estimate { value: F32(found), bound: bound_for(1.0) }, cosine)
+  claim is_near_cosine(Estimate { value: F32(found), bound: bound_for(1.0) }, cosine)
   claim if cosine >= 0.999999995 { F32(found) == 1.0 }
   claim if cosine <= -0.999999995 { F32(found) == -1.0 }
 }

@@ -162,7 +162,7 @@ proof fn negated_range_encloses(value: F64, bound: F64, length: F64) {
 }
 
 proof fn cosine_encloses(estimate: Estimate, cosine: F64) {
-  require cosine_error.is_unit(cosine), is_cosine(estimate, cosine)
+  require cosine_error.is_unit(cosine), is_near_cosine(estimate, cosine)
 
   claim Measure.cosine.encloses(estimate, cosine), Measure.cosine.has_score(estimate)
 }
