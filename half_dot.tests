@@ -3,8 +3,7 @@
 
 import random
 import ./internal/samples { Kind }
-
-fn halves(xs: [F32]) -> List<F16> { xs.map(F16.from_f32) }
+import ./tests/helpers { halves }
 
 fn not_finite_values() -> List<F32> { [F32.infinity(), -F32.infinity(), F32.nan()] }
 
@@ -405,17 +404,7 @@ fn read_printed(estimate: Estimate) -> (F64, F64) {
 }
 
 test "the printed range holds the exact answer, when every rounding goes the same way" {
-  // One lane's compensation keeps rounding up, which takes the sum from just under halfway between
-  // two F32s to the upper one. Its shortest decimal, 64.00597, is almost half a place higher still.
-  var a = List.filled(4096, F16.from_bits(0)), b = copy a
-  (a[0], b[0]) = (F16.from_f32(8.0), F16.from_f32(8.0))
-  (a[1], b[1]) = (F16.from_f32(654.0), F16.from_f32(F32(1).ldexp(-17)))
-  for row in 1..256 {
-    skew = if row <= 64 { 0.0 } else { 1.0 }
-    a[16 * row] = F16.from_f64((512.0 - skew).ldexp(-18))
-    b[16 * row] = F16.from_f64((512.0 + skew).ldexp(-18))
-  }
-
+  (a, b) = helpers.vectors_that_round_up()
   (value, bound) = read_printed(dot(a, b))
   expect (value - exact.sums(a, b).total).abs() <= bound
 }

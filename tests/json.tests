@@ -1,56 +1,34 @@
 import big { Integer }
-import half { F16 }
 import half_dot { BadEstimate, Estimate, Match, Matrix, cosine, distance, dot, norm }
 import json { Json }
 import random
 import ../internal/exact
 import ../internal/samples { Kind }
-
-fn halves(xs: [F32]) -> List<F16> { xs.map(F16.from_f32) }
+import ./helpers { halves }
 
 // Numbers are compared as whole multiples of 10^-places, which is finer than any that's written.
 const places = 200
 
 // Reads a member of a JSON object as an exact decimal.
 fn decimal_in(text: Str, name: Str) -> Integer {
-  number = json.parse(text).at(name).json()
-  (digits, exponent) = number.cut('e')
-  (whole, fraction) = digits.cut('.')
-  count = Integer.parse_decimal("{whole}{fraction else ""}") else panic("can't read {number}")
-  power = (exponent else "0").to_int() else panic("can't read {number}")
-  count.mul(Integer.from_int(10).pow(places + power - (fraction else "").size))
+  helpers.read_decimal(json.parse(text).at(name).json(), places)
 }
 
-// Returns count × 2^-bits.
-fn binary_fraction(count: Integer, bits: Size) -> Integer {
-  count.mul(Integer.from_int(10).pow(places)).shr(bits)
-}
+fn exactly(x: F32) -> Integer { helpers.scaled(x, places).shr(149) }
 
 fn expect_range_holds(text: Str, answer: Integer) {
   expect decimal_in(text, "value").sub(answer).abs().compare(decimal_in(text, "bound")) <= 0
 }
 
 test "the range in JSON holds the exact answer, when every rounding goes the same way" {
-  var a = List.filled(4096, F16.from_bits(0)), b = copy a
-  (a[0], b[0]) = (F16.from_f32(8.0), F16.from_f32(8.0))
-  (a[1], b[1]) = (F16.from_f32(654.0), F16.from_f32(F32(1).ldexp(-17)))
-  for k in 1..256 {
-    skew = if k <= 64 { 0.0 } else { 1.0 }
-    a[16 * k] = F16.from_f64((512.0 - skew).ldexp(-18))
-    b[16 * k] = F16.from_f64((512.0 + skew).ldexp(-18))
-  }
-
-  answer = decimal_in(`{"exact":64.005962369046756066381931304931640625}`, "exact")
-  expect answer == binary_fraction(Integer.from_i128(exact.dot(a, b)), 48)
+  (a, b) = helpers.vectors_that_round_up()
+  answer = helpers.read_decimal("64.005962369046756066381931304931640625", places)
+  expect answer == helpers.times_ten_to(Integer.from_i128(exact.dot(a, b)), places).shr(48)
 
   found = dot(a, b)
   expect "{found}" == "64.00596618652344 ± 0.000007629989"
   expect_range_holds(json.encode(found), answer)
   expect_well_written(found)
-}
-
-fn exactly(x: F32) -> Integer {
-  binary_fraction(Integer.from_float(F64(x).ldexp(149)) else panic("{x} isn't finite"), 149)
 }
 
 fn expect_well_written(estimate: Estimate) {

@@ -6,11 +6,10 @@ import random
 import ../internal/exact
 import ../internal/plain_search
 import ../internal/samples { Kind }
+import ./helpers { halves }
 
 // The smallest positive half float.
 const t: F32 = 1.0 / 16_777_216.0
-
-fn halves(xs: [F32]) -> List<F16> { xs.map(F16.from_f32) }
 
 // Searches rows of two entries, and returns their numbers.
 fn best(entries: [F32], query: [F32], measure: Measure, count: Int) -> List<Int> {

@@ -4,8 +4,7 @@ import half_dot { BadEstimate, BadPlaces, Estimate, cosine, distance, dot, norm 
 import random
 import ../internal/exact
 import ../internal/samples { Kind }
-
-fn halves(xs: [F32]) -> List<F16> { xs.map(F16.from_f32) }
+import ./helpers { halves, scaled }
 
 fn shown(value: F32, bound: F32, places: Int) -> Text { Estimate { value, bound }.to_fixed(places) }
 
@@ -86,16 +85,12 @@ test "an estimate that has no range is refused" {
   expect shown(1.0, -F32.from_bits(1), 2) fails BadEstimate {}
 }
 
-// Reads a number that has to have exactly that many places, as a count of the last one.
+// Reads a number that has to have exactly that many places and no exponent, as a count of the last.
 fn read_count(number: Str, places: Int) -> Integer {
-  (whole, fraction) = number.cut('.')
+  (_, fraction) = number.cut('.')
   expect fraction?.size == if places == 0 { none } else { some(places) }
-  Integer.parse_decimal("{whole}{fraction else ""}") else panic("can't read {number}")
-}
-
-// Returns x × 10^places × 2^149, without looking at its bits as the package does.
-fn scaled(x: F32, places: Int) -> Integer {
-  (Integer.from_float(F64(x).ldexp(149)) else panic("{x} isn't finite")).mul_int(10.pow(places))
+  expect not number.has('e')
+  helpers.read_decimal(number, places)
 }
 
 fn expect_well_shown(estimate: Estimate, places: Int) {
