@@ -10,6 +10,10 @@ import ../internal/samples
 // A search may take this many times as long as every row's dot product.
 const max_ratio = 3
 
+// The system only adds up a running thread's CPU time every few milliseconds. That can leave out a
+// third of one call's time, and the best of the rounds would be the one that left out the most.
+const calls_per_round = 5
+
 fn main() {
   var rng = random.new(1)
   check_every_other_row(edit rng)
@@ -58,12 +62,12 @@ fn check_speed(matrix: Matrix, query: [F16]) {
   for measure in Measure.all {
     var dots = Int.max_value(), search = Int.max_value()
     for round in 0..40 {
-      if round >= 5 and search <= max_ratio * dots { break }  // A busy machine gets more rounds.
+      if round >= 3 and search <= max_ratio * dots { break }  // A busy machine gets more rounds.
 
       start = cpu_micros()
-      _ = matrix.dots(query)
+      for _ in 0..calls_per_round { _ = matrix.dots(query) }
       middle = cpu_micros()
-      _ = matrix.search(query, measure, 10)
+      for _ in 0..calls_per_round { _ = matrix.search(query, measure, 10) }
       (dots, search) = (min(dots, middle - start), min(search, cpu_micros() - middle))
     }
 

@@ -2,10 +2,11 @@
 // vectors. Unlike the tests, this runs the processor's vector instructions, and several threads.
 
 import half { F16 }
-import half_dot { Estimate, Matrix, RowNotFinite }
+import half_dot { Matrix, RowNotFinite }
 import random { Rng }
 import ../internal/exact
 import ../internal/samples { Kind }
+import ./helpers { check_dot, check_norm }
 
 fn main() {
   var rng = random.new(1)
@@ -76,21 +77,4 @@ fn check_first_bad_row_is_reported() {
     List.filled_by(10_000_000, i => F16.from_f32(if i < 5_000_007 { 1.0 } else { F32.nan() }))
   _ = Matrix.new(entries, 100).norms() catch RowNotFinite { row: 50_000, column: 7 } { return }
   panic("a NaN wasn't refused")
-}
-
-fn check_dot(found: Estimate, a: [F16], b: [F16]) {
-  sums = exact.sums(a, b)
-  check_estimate(found, sums.total, sums.magnitude)
-}
-
-fn check_norm(found: Estimate, xs: [F16]) {
-  length = exact.sums(xs, xs).total.sqrt()
-  check_estimate(found, length, length)
-}
-
-// This asks for more than the bound: the last rounding, and a hundredth of one for all the rest.
-fn check_estimate(found: Estimate, answer: F64, scale: F64) {
-  is_accurate = (F64(found.value) - answer).abs() <= (answer.abs() + scale / 100.0).ldexp(-24)
-  is_stated_bound = (F64(found.bound).ldexp(23) - scale).abs() <= scale * 0.00003
-  if not (is_accurate and is_stated_bound) { panic("got {found} for {answer}, at scale {scale}") }
 }

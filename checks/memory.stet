@@ -6,6 +6,7 @@ import half_dot { Estimate, Match, Matrix, Measure, RowNotFinite }
 import random { Rng }
 import unix { Process }
 import ../internal/samples { Kind }
+import ./helpers
 
 // A search may take this much for each row of the store, and for each row that's asked for.
 const bytes_per_row = 25
@@ -19,14 +20,13 @@ fn main() {
     check_shared_offset(edit rng, edit store, count)
   }
 
-  check_equal_rows(20_000_000)
+  check_ties(20_000_000)
   check_query_of_zeros(edit rng, 20_000_000, 32)
 }
 
 // Every row is one of a few that are hard to rank, so many tie or nearly tie for each place.
 fn check_rivals(edit rng: Rng, edit store: [F16], kind: Kind, count: Int) {
-  var query = samples.vector(edit rng, kind, 8)
-  query[0] = F16.from_f32(1.0)  // Cosine would refuse a sparse query that came out as zeros.
+  query = helpers.nonzero_query(edit rng, kind, 8)
   rivals = samples.rivals(edit rng, kind, query, rng.between(1, 4))
   for i, edit entry in store { entry = rivals[i % rivals.size] }
   for measure in Measure.all { _ = search(Matrix.new(store, 8), query, measure, count) }
@@ -48,15 +48,14 @@ fn check_shared_offset(edit rng: Rng, edit store: [F16], count: Int) {
   }
 }
 
-fn check_equal_rows(rows: Size) {
-  var entries = List.filled(3 * rows, F16.from_f32(1.0))
-  query = [F32(1), 1.0, 2.0].map(F16.from_f32)
+fn check_ties(rows: Size) {
+  var (entries, query) = helpers.store_of_ties(rows)
   for measure in Measure.all {
-    entries[entries.size - 1] = F16.from_f32(1.0 + F32(1).ldexp(-10))
-    found = search(Matrix.new(entries, 3), query, measure, 3).map(hit => Int(hit.row))
-    if found != [rows - 1, 0, 1] { panic("got {found} among ties, by {measure}") }
+    helpers.check_best_of_ties(search(Matrix.new(entries, 3), query, measure, 3), rows, measure)
+  }
 
-    entries[entries.size - 1] = F16.from_f32(F32.nan())
+  entries[entries.size - 1] = F16.from_f32(F32.nan())
+  for measure in Measure.all {
     _ = search(Matrix.new(entries, 3), query, measure, 3) catch RowNotFinite(bad) {
       if bad == (RowNotFinite { row: rows - 1, column: 2 }) { continue }
       panic("{bad}, by {measure}")

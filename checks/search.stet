@@ -2,15 +2,15 @@
 // on very long vectors.
 
 import half { F16 }
-import half_dot { Estimate, Match, Matrix, Measure }
+import half_dot { Match, Matrix, Measure }
 import random { Rng }
-import ../internal/exact
 import ../internal/plain_search
 import ../internal/samples { Kind }
+import ./helpers { check_cosine, check_distance, check_dot }
 
 fn main() {
   var rng = random.new(1)
-  check_million_ties()
+  check_ties(1_000_000)
   check_long_vectors(edit rng, :positive, 10_000_001)
   check_large_store(edit rng, 1_000_000, 24)
   check_large_store(edit rng, 10_000, 768)
@@ -21,22 +21,17 @@ fn main() {
   }
 }
 
-fn check_million_ties() {
-  var entries = List.filled(3_000_000, F16.from_f32(1.0))
-  entries[entries.size - 1] = F16.from_f32(1.0 + F32(1).ldexp(-10))
-  query = [F32(1), 1.0, 2.0].map(F16.from_f32)
+fn check_ties(rows: Size) {
+  (entries, query) = helpers.store_of_ties(rows)
   for measure in Measure.all {
-    rows = Matrix.new(entries, 3).search(query, measure, 3).map(hit => hit.row)
-    if rows != [999_999, 0, 1] { panic("got {rows} among ties, by {measure}") }
+    helpers.check_best_of_ties(Matrix.new(entries, 3).search(query, measure, 3), rows, measure)
   }
 }
 
 fn check_long_vectors(edit rng: Rng, kind: Kind, size: Size) {
   (a, b) = (samples.vector(edit rng, kind, size), samples.vector(edit rng, kind, size))
-  for measure in [Measure.cosine, :distance] {
-    check_estimate(plain_search.estimate_alone(a, b, measure), a, b, measure)
-  }
-
+  check_cosine(half_dot.cosine(a, b), a, b)
+  check_distance(half_dot.distance(a, b), a, b)
   if half_dot.cosine(a, a).value != 1.0 { panic("a vector's cosine with itself isn't 1") }
 }
 
@@ -56,9 +51,7 @@ fn check_large_store(edit rng: Rng, rows: Size, columns: Size) {
 }
 
 fn check_rivals(edit rng: Rng, kind: Kind, rows: Size, columns: Size) {
-  var query = samples.vector(edit rng, kind, columns)
-  if query.all(exact.is_zero) { query[0] = F16.from_f32(1.0) }
-
+  query = helpers.nonzero_query(edit rng, kind, columns)
   entries = samples.rivals(edit rng, kind, query, rows)
   matrix = Matrix.new(entries, columns)
   for measure in Measure.all {
@@ -81,22 +74,14 @@ fn check_matches(found: [Match], wanted: [Int], matrix: Matrix, query: [F16], me
 
   for hit in found {
     row = matrix.row(hit.row)
-    check_estimate(hit.estimate, row, query, measure)
+    match measure {
+      :dot_product => check_dot(hit.estimate, row, query)
+      :cosine => check_cosine(hit.estimate, row, query)
+      :distance => check_distance(hit.estimate, row, query)
+    }
+
     if hit.estimate != plain_search.estimate_alone(row, query, measure) {
       panic("row {hit.row} gives another {measure} alone")
     }
   }
-}
-
-// As large.stet does for dot products, this allows little more than the last rounding.
-fn check_estimate(found: Estimate, a: [F16], b: [F16], measure: Measure) {
-  (answer, scale) = match measure {
-    :dot_product => return
-    :cosine => (exact.cosine(a, b), 1.0)
-    :distance => (exact.distance(a, b), exact.distance(a, b))
-  }
-
-  is_accurate = (F64(found.value) - answer).abs() <= (answer.abs() + scale / 50.0).ldexp(-24)
-  is_stated_bound = (F64(found.bound).ldexp(23) - scale).abs() <= scale * 0.00003
-  if not (is_accurate and is_stated_bound) { panic("got {found} for a {measure} of {answer}") }
 }
