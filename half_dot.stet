@@ -19,10 +19,10 @@ import ./internal/differences
 import ./internal/exact
 import ./internal/kernel
 import ./internal/merits
-import ./proofs/block_error { are_finite }
 import ./proofs/cosine_error { have_cosine, true_cosine }
 import ./proofs/difference_error
 import ./proofs/difference_model
+import ./proofs/entries { are_finite }
 import ./proofs/every_half
 import ./proofs/givens
 import ./proofs/model

@@ -78,7 +78,7 @@ fn sum_products(a: [F16], b: [F16]) -> Integer {
   var total = Integer.from_int(0)
   for start in 0..a.size by block_size {
     end = min(start + block_size, a.size)
-    proof block_follows(a, b, start, end, end - start)
+    proof tally.block_follows(a, b, start, end, end - start)
     total = total.add(Integer.from_i128(sum_block(a[start..end], b[start..end])))
   }
 
@@ -152,13 +152,4 @@ proof fn shift_splits(product: Int, shift: Int) {
   spec part = product << (shift & 31)
   claim part.abs() < 1 << 53
   claim product << shift == if shift >= 32 { part * (1 << 32) } else { part }
-}
-
-proof fn block_follows(a: [F16], b: [F16], start: Int, end: Int, count: Int) {
-  require a.size == b.size, 0 <= start <= end <= a.size, 0 <= count <= end - start
-
-  spec block = tally.of_first(a[start..end], b[start..end], count)
-  claim tally.of_first(a, b, start + count) == tally.of_first(a, b, start).plus(block)
-
-  if count > 0 { block_follows(a, b, start, end, count - 1) }
 }

@@ -1,15 +1,11 @@
 // Proves how near a block's sums are to the true ones.
 
 import half { F16 }
-import ../internal/exact { Sums }
+import ./entries { are_finite }
 import ./givens
 import ./lane_error { is_accurate }
 import ./model
 import ./tally { Tally }
-
-pub spec fn are_finite(a: [F16], b: [F16]) -> Bool {
-  a.size == b.size and a.all(exact.is_finite) and b.all(exact.is_finite)
-}
 
 pub proof fn block_is_near(a: [F16], b: [F16]) {
   require givens.hold(), are_finite(a, b), a.size <= 4096

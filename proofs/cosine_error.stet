@@ -3,7 +3,7 @@
 
 import half { F16 }
 import ../internal/exact
-import ./block_error { are_finite }
+import ./entries { are_finite }
 import ./givens
 import ./model
 import ./products { is_factor, is_float_factor, is_within }

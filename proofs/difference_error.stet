@@ -3,12 +3,12 @@
 
 import half { F16 }
 import ../internal/exact
-import ./block_error { are_finite }
 import ./difference_model as model { block_size }
+import ./entries { are_finite, is_bad }
 import ./every_half
 import ./model as kernel_model { entry }
 import ./rounding { is_near }
-import ./tally { is_size, size_to_float }
+import ./tally { is_size, size_to_float, units_in_one }
 import ./total_error { size_limit }
 
 // The true sum of the first `count` squared differences, in multiples of 2^-48.
@@ -301,15 +301,11 @@ proof fn units_subtract(x: F64, y: F64, m: Int, n: Int) {
 proof fn units_square(difference: F64, size: F64, wanted: F64) {
   require 1.0 <= size <= 3e12, difference.abs() <= 2e5, rounding.is_scale(wanted)
   require is_near(difference.abs() * 16_777_216.0, size, 1e-12 * size)
-  require is_near(wanted, size * size / 281_474_976_710_656.0, 1e-15 * wanted)
+  require is_near(wanted, size * size / units_in_one, 1e-15 * wanted)
 
   claim is_near(difference * difference, wanted, off(square_steps, wanted))
 
   claim 0.0 <= difference * difference <= 1e23
-}
-
-spec fn is_bad(a: [F16], b: [F16], at: Int) -> Bool {
-  not (exact.is_finite(entry(a, at)) and exact.is_finite(entry(b, at)))
 }
 
 proof fn spoils_blocks(a: [F16], b: [F16], at: Int, count: Int) {

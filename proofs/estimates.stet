@@ -80,20 +80,10 @@ proof fn norm_is_right(xs: [F16]) {
   not_finite.spoils_total(xs, xs)
   if is_covered(xs.size) and xs.all(exact.is_finite) {
     total_error.totals_are_near(xs, xs)
-    squares_are_positive(xs, xs.size)
+    tally.squares_are_positive(xs, xs, xs.size)
     tally.sums_are_in_range(tally.of_first(xs, xs, xs.size))
     norm_is_rounded(model.totals(xs, xs).total(), true_sums(xs, xs).total)
   }
-}
-
-proof fn squares_are_positive(xs: [F16], count: Int) {
-  require 0 <= count <= xs.size
-
-  spec squares = tally.of_first(xs, xs, count)
-  claim squares.total == squares.magnitude
-  claim (squares.total == 0) == every i in 0..count { exact.is_zero(xs[i]) }
-
-  if count > 0 { squares_are_positive(xs, count - 1) }
 }
 
 proof fn norm_is_rounded(found: F64, squares: F64) {

@@ -2,13 +2,10 @@
 
 import half { F16 }
 import ../internal/exact
+import ./entries { is_bad }
 import ./every_half
 import ./givens
 import ./model
-
-spec fn is_bad(a: [F16], b: [F16], at: Int) -> Bool {
-  not (exact.is_finite(model.entry(a, at)) and exact.is_finite(model.entry(b, at)))
-}
 
 pub proof fn spoils_total(a: [F16], b: [F16]) {
   require a.size == b.size

@@ -2,7 +2,7 @@
 // floats. The prover can only relate the two kinds of number by addition, so this builds each
 // product up from sums, in a float that's wide enough for it.
 
-import ./tally { size_to_float }
+import ./tally { size_to_float, units_in_one }
 
 // The sums of 2^29 products are no larger than this, in multiples of 2^-48.
 pub const factor_limit: i128 = 1 << 111
@@ -35,7 +35,6 @@ pub proof fn keep_order(x: Int, y: Int, z: Int, p: Int, q: Int, r: Int) {
   order_carries_over(wide(x * y * z), wide(p * q * r), product_of(x, y, z), product_of(p, q, r))
 }
 
-const units_in_one = 281_474_976_710_656.0  // 2^48
 const unit = 1.0 / (units_in_one * units_in_one * units_in_one)
 
 // This is near n × 2^-144.

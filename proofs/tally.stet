@@ -38,12 +38,35 @@ pub spec fn of_first(a: [F16], b: [F16], count: Int) -> Tally {
   }
 }
 
+// The first `count` products of a block add to those that come before it.
+pub proof fn block_follows(a: [F16], b: [F16], start: Int, end: Int, count: Int) {
+  require a.size == b.size, 0 <= start <= end <= a.size, 0 <= count <= end - start
+
+  spec block = of_first(a[start..end], b[start..end], count)
+  claim of_first(a, b, start + count) == of_first(a, b, start).plus(block)
+
+  if count > 0 { block_follows(a, b, start, end, count - 1) }
+}
+
+// A sum of squares is zero just when its entries are, and then so are their products with any
+// others.
+pub proof fn squares_are_positive(a: [F16], b: [F16], count: Int) {
+  require a.size == b.size, 0 <= count <= a.size
+
+  spec squares = of_first(a, a, count)
+  claim squares.total == squares.magnitude
+  claim (squares.total == 0) == every i in 0..count { exact.is_zero(a[i]) }
+  claim if squares.total == 0 { of_first(a, b, count).total == 0 }
+
+  if count > 0 { squares_are_positive(a, b, count - 1) }
+}
+
 pub spec fn Tally.sums(self) -> Sums {
   Sums { total: to_float(@total), magnitude: to_float(@magnitude) }
 }
 
 const limb = 1 << 60
-const units_in_one = 281_474_976_710_656.0  // 2^48
+pub const units_in_one = 281_474_976_710_656.0  // 2^48
 
 // This is within a few parts in 10^16 of n × 2^-48. The prover only converts 64 bits at a time.
 pub spec fn to_float(n: Int) -> F64 {

@@ -2,7 +2,8 @@
 
 import half { F16 }
 import ../internal/exact { Sums }
-import ./block_error { are_finite }
+import ./block_error
+import ./entries { are_finite }
 import ./givens
 import ./lane_error
 import ./model { Lane, Totals }
@@ -75,7 +76,8 @@ proof fn blocks_are_accurate(a: [F16], b: [F16], count: Int) {
     (before, block) = (tally.of_first(a, b, 4096 * (count - 1)), tally.of_first(xs, ys, xs.size))
     blocks_are_accurate(a, b, count - 1)
     block_error.block_is_near(xs, ys)
-    block_follows(a, b, count - 1, xs.size)
+    start = 4096 * (count - 1)
+    tally.block_follows(a, b, start, start + xs.size, xs.size)
     tally.sums_add_up(before, block)
     sum_is_accurate(
       model.blocks(a, b, count - 1),
@@ -86,15 +88,6 @@ proof fn blocks_are_accurate(a: [F16], b: [F16], count: Int) {
       count - 1,
     )
   }
-}
-
-proof fn block_follows(a: [F16], b: [F16], n: Int, count: Int) {
-  require a.size == b.size, 0 <= n, 0 <= count <= model.block(a, n).size
-
-  spec block = tally.of_first(model.block(a, n), model.block(b, n), count)
-  claim tally.of_first(a, b, 4096 * n + count) == tally.of_first(a, b, 4096 * n).plus(block)
-
-  if count > 0 { block_follows(a, b, n, count - 1) }
 }
 
 proof fn zero_is_accurate(totals: Totals, sums: Sums, count: Int) {

@@ -3,8 +3,8 @@
 
 import half { F16 }
 import ../internal/exact
-import ./block_error { are_finite }
 import ./difference_error
+import ./entries { are_finite }
 import ./every_half
 import ./tally
 
@@ -41,17 +41,7 @@ pub proof fn dot_is_in_range(a: [F16], b: [F16]) {
   claim dot(a, b).abs() < dot_limit(), 0 <= dot(a, a) < dot_limit()
   claim (dot(a, a) == 0) == a.all(exact.is_zero), if dot(a, a) == 0 { dot(a, b) == 0 }
 
-  zeros_have_no_products(a, b, a.size)
-}
-
-proof fn zeros_have_no_products(a: [F16], b: [F16], count: Int) {
-  require a.size == b.size, 0 <= count <= a.size
-
-  spec squares = tally.of_first(a, a, count).total
-  claim squares >= 0, (squares == 0) == every i in 0..count { exact.is_zero(a[i]) }
-  claim if squares == 0 { tally.of_first(a, b, count).total == 0 }
-
-  if count > 0 { zeros_have_no_products(a, b, count - 1) }
+  tally.squares_are_positive(a, b, a.size)
 }
 
 pub proof fn distance_merits_agree(a: [F16], b: [F16], query: [F16]) {
