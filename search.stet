@@ -230,6 +230,7 @@ fn Matrix.keep_best(
   proved require every row in rows { row < @rows }
 
   // As a `proved require`, this would stop a program that says `must not panic` from searching.
+  // Run slow/must_not_panic.sh if you change it.
   spec is_ready = is_shortlist(old best, merit_of, count) and follow(rows, rows_of(old best), @rows)
   claim if is_ready {
     is_shortlist(best, merit_of, count)
@@ -260,6 +261,7 @@ fn Matrix.with_merits(self, rows: [Size], query: [F16], measure: Measure) -> Lis
   claim rows_of(result) == rows, have_merits(result, @true_merits(query, measure))
 
   // With `parallel.map`, this claim's proof is too long for a program that says `must not panic`.
+  // Run slow/must_not_panic.sh if you change it.
   parallel.filled_by(rows.size, i => RowMerit {
     row: rows[i],
     merit: measure.merit(@row(rows[i]), query),

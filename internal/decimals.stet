@@ -79,7 +79,8 @@ fn write_unsigned(count: Nat, places: Places) -> Text {
 }
 
 // Pads the number with zeros, if it has fewer than `width` digits. Nat.decimal is recursive, which
-// would stop a program that says `must not panic` from showing an estimate.
+// would stop a program that says `must not panic` from showing an estimate. Run
+// slow/must_not_panic.sh if you change this.
 fn write_digits(n: Nat, width: Int) -> Text {
   claim never panics
   claim result.size >= width and reading.are_digits(result)

@@ -56,8 +56,8 @@ pub simd fn is_all_zeros(row: [F16]) -> Bool {
   row.all(x => (x.bits() & 0x7fff) == 0)
 }
 
-// Nat.mul is recursive, which would stop a program that says `must not panic` from searching. The
-// square is always under this modulus.
+// Nat.mul is recursive, which would stop a program that says `must not panic` from searching. Run
+// slow/must_not_panic.sh if you change this. The square is always under this modulus.
 fn square(n: Nat) -> Nat {
   proved require n.value() < true_order.dot_limit()
 
