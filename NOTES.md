@@ -18,15 +18,15 @@
 9. No row that a search leaves out, or puts later, is truly better than one that it puts earlier.
 10. A search for a few rows takes little memory, however many rows tie. By any measure, the best 10
     of 20 million take at most 0.5 GB beyond the store, which is 25 bytes a row.
-11. When I show an estimate to a number of places, both numbers have exactly that many, and no number
-    with that many is nearer to the estimate's value than the one that's shown.
+11. When I show an estimate to a number of places, both numbers have exactly that many, and no
+    number with that many is nearer to the estimate's value than the one that's shown.
 
 ## Other rules
 - Empty vectors have a dot product, a norm and a distance of 0, with a bound of 0.
-- A vector of zeros, or an empty one, has no cosine, and if both are like that, the refusal names the
-  first. Different lengths are refused before that, and then an infinity or a NaN.
+- A vector of zeros, or an empty one, has no cosine, and if both are like that, the refusal names
+  the first. Different lengths are refused before that, and then an infinity or a NaN.
 - A search's answer doesn't depend on the processor or the number of cores.
 - The best 10 of a million ordinary rows of 768 take at most about three times as long as their dot
   products do, by any measure, and with any share of the rows deleted (all zeros). A store full of
-  exact ties takes seconds, not minutes, and so does one whose rows nearly tie by cosine because they
-  share a large offset.
+  exact ties takes seconds, not minutes, and so does one whose rows nearly tie by cosine because
+  they share a large offset.
