@@ -204,7 +204,6 @@ fn fill_batch(
 
   batch.clear()
   for row in start..estimates.size {
-    invariant are_rising_between(batch, start, row)
     invariant contenders(estimates, measure, cutoff, row) == earlier + batch
 
     estimate = estimates[row]

@@ -197,7 +197,6 @@ proof fn size_is_under_norms(size: Int, left: Int, right: Int) {
   spec both = norms(size_to_float(left), size_to_float(right))
   claim is_norms(both), size_to_float(size) <= both * 1.000000002
 
-  products.factor_is_in_range(1)
   if size > 0 {
     products.keep_order(1, size, size, 1, left, right)
     factor_cancels(

@@ -133,8 +133,9 @@ proof fn fusing_changes_nothing(lane: Lane, x: F16, y: F16) {
   claim identical(lane.with_product(x.to_f32(), y.to_f32()), added(lane, lane_of(product), 1))
   claim identical(F64(product), F64(x.to_f32()) * F64(y.to_f32()))
 
-  // The given fact about products is used once for each fused multiply-add.
   part = (lane.sum + product) - lane.sum
+
+  // The given fact about products is used once for each fused multiply-add.
   prove givens.is_product_exact(x, y, lane.sum) and givens.is_product_exact(x, y, -part)
   prove identical(product + -part, product - part)
 }
@@ -272,7 +273,7 @@ proof fn sum_is_within(
   // TwoSum's error makes up for the rounding.
   (sum, error) = (F64(left.sum + right.sum), two_sum_error(left.sum, right.sum))
   rest = Terms { a: lacks.sum, b: F64(error), sum: both.total - sum }
-  two_sum_is_exact(left.sum, right.sum)
+  two_sum_is_exact(left.sum, right.sum)  // This is where the bound rests on Knuth's theorem.
   rounding.lack_is_slight(sum, both.total, off.sum, scale)
   rounding.error_adds_to_lack(sum, error, a + b, both.total, scale)
   rounding.add_slight_f32(

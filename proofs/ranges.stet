@@ -104,7 +104,6 @@ proof fn estimate_encloses(measure: Measure, row: [F16], query: [F16]) {
     }
     :distance => {
       distance_is_right(row, query)
-      root_is_in_range(difference_error.true_total(row, query))
       distance_encloses(estimate, true_distance(row, query))
     }
   }
@@ -165,12 +164,6 @@ proof fn cosine_encloses(estimate: Estimate, cosine: F64) {
   require cosine_error.is_unit(cosine), is_near_cosine(estimate, cosine)
 
   claim Measure.cosine.encloses(estimate, cosine), Measure.cosine.has_score(estimate)
-}
-
-proof fn root_is_in_range(squares: F64) {
-  require tally.is_size(squares)
-
-  claim tally.is_size(squares.sqrt())
 }
 
 proof fn merits_agree(measure: Measure, a: [F16], b: [F16], query: [F16]) {

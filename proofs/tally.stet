@@ -120,11 +120,6 @@ pub proof fn sums_are_in_range(tally: Tally) {
   size = size_of(tally.total)
   size_is_in_range(tally.magnitude)
   sizes_add_up(size, tally.magnitude - size)
-  part_is_smaller(
-    size_to_float(size),
-    size_to_float(tally.magnitude - size),
-    size_to_float(tally.magnitude),
-  )
 }
 
 pub proof fn sums_add_up(left: Tally, right: Tally) {
@@ -232,12 +227,6 @@ proof fn mixed_signs_add_up(a: F64, b: F64, c: F64, x: F64, y: F64, sum: F64, sc
     cases a >= 0.0
     cases a + b >= 0.0
   }
-}
-
-proof fn part_is_smaller(x: F64, y: F64, sum: F64) {
-  require is_sum(x, y, sum)
-
-  claim x <= sum * 1.000000001
 }
 
 pub proof fn sizes_add_up(m: Int, n: Int) {
